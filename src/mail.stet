@@ -1,0 +1,154 @@
+// Where every letter is, and what it earns.
+
+pub const house_count = 10
+pub const satchel_room = 3
+
+// Houses are numbered in the order that the route reaches them.
+pub type HouseId = Int where 0 <= it < house_count
+
+// Each house is sent one parcel, and some have a letter of their own to send.
+pub type Letter = parcel(to: HouseId) | outgoing(from: HouseId)
+
+pub data Posted { letter: Letter, box: HouseId }
+
+// `manifest` lists the letters that the route began with, and `satchel` is in the order of packing.
+pub type Mail {
+  pub readonly manifest: List<Letter>,
+  pub readonly aboard: List<Letter>,
+  pub readonly satchel: List<Letter>,
+  pub readonly posted: List<Posted>,
+}
+  // No letter is lost or copied.
+  claim every letter: Letter {
+    @aboard.count(each => each == letter)
+        + @satchel.count(each => each == letter)
+        + @posted.count(each => each.letter == letter)
+      == if @manifest.has(letter) { 1 } else { 0 }
+  }
+
+// Every parcel starts aboard, and each of the senders has a letter waiting in its box.
+pub fn Mail.new(senders: [HouseId]) -> Mail {
+  claim every house: HouseId { result.aboard.has(:parcel(house)) }
+  claim every house: HouseId { result.manifest.has(:outgoing(house)) == senders.has(house) }
+
+  var manifest = List<Letter>(), aboard = List<Letter>(), posted = List<Posted>()
+  for house in 0..house_count {
+    invariant every letter: Letter {
+      aboard.count(each => each == letter)
+        == if letter is :parcel(to) and to < house { 1 } else { 0 }
+    }
+
+    invariant every letter: Letter {
+      posted.count(each => each.letter == letter)
+        == if letter is :outgoing(from) and from < house and senders.has(from) { 1 } else { 0 }
+    }
+
+    invariant every letter: Letter {
+      manifest.has(letter) == match letter {
+        :parcel(to) => to < house
+        :outgoing(from) => from < house and senders.has(from)
+      }
+    }
+
+    manifest.push(:parcel(house))
+    aboard.push(:parcel(house))
+    if senders.has(house) {
+      manifest.push(:outgoing(house))
+      posted.push(Posted { letter: :outgoing(house), box: house })
+    }
+  }
+
+  Mail { manifest, aboard, satchel: [], posted }
+}
+
+pub fn Mail.is_delivered(self, house: HouseId) -> Bool {
+  @posted.has(Posted { letter: :parcel(house), box: house })
+}
+
+pub fn Mail.has_outgoing(self, house: HouseId) -> Bool {
+  @posted.has(Posted { letter: :outgoing(house), box: house })
+}
+
+// The score.
+pub fn Mail.delivered(self) -> Int {
+  claim result == @posted.count(each => each.letter is :parcel(to) and to == each.box)
+
+  @posted.count(each => each.letter == :parcel(each.box))
+}
+
+pub fn Mail.collected(self) -> Int { @aboard.count(letter => letter is :outgoing(_)) }
+
+pub fn Mail.outgoing_total(self) -> Int { @manifest.count(letter => letter is :outgoing(_)) }
+
+// The houses whose parcels are in the satchel. The first is in hand, and goes in the next box.
+pub fn Mail.carried(self) -> List<HouseId> {
+  @satchel.filter_map(letter => if letter is :parcel(to) { some(to) } else { none })
+}
+
+// Moves a parcel from the rack to the satchel, or back if it's already packed. Returns false if the
+// satchel has no room for it.
+pub fn Mail.pack_or_unpack(edit self, house: HouseId) -> Bool {
+  claim @manifest == old @manifest and @posted == old @posted
+
+  parcel = Letter.parcel(house)
+  if @satchel.find(parcel) is some(at) {
+    @satchel.remove(at)
+    @aboard.push(parcel)
+  } else if @aboard.find(parcel) is some(at) {
+    if @satchel.size >= satchel_room { return false }
+    @aboard.remove(at)
+    @satchel.push(parcel)
+  }
+
+  true
+}
+
+// Brings a parcel to the front of the satchel, if it's in there.
+pub fn Mail.take_in_hand(edit self, house: HouseId) {
+  claim @manifest == old @manifest and @posted == old @posted and @aboard == old @aboard
+
+  at = @satchel.find(:parcel(house)) else return
+  @satchel.remove(at)
+  @satchel.insert(0, :parcel(house))
+}
+
+// Takes out whatever isn't addressed to this box, and leaves the parcel that was in hand. A box
+// that has its own parcel takes no other, so swapping twice can't spoil a delivery. Returns what
+// was left.
+pub fn Mail.swap(edit self, box: HouseId) -> Letter? {
+  claim @manifest == old @manifest and @aboard == old @aboard
+
+  // A point that's been earned is never taken away.
+  claim every house: HouseId {
+    if (old self).is_delivered(house) { @is_delivered(house) }
+  }
+
+  // A point is earned only here, and only with this box's parcel from the satchel.
+  claim every house: HouseId {
+    if @is_delivered(house) and not (old self).is_delivered(house) {
+      house == box and (old @satchel).has(:parcel(box))
+    }
+  }
+
+  // The right parcel always earns it.
+  claim if (old @satchel).first_where(letter => letter is :parcel(_)) == some(Letter.parcel(box)) {
+    @is_delivered(box)
+  }
+
+  in_hand = if @is_delivered(box) { none } else { @satchel.find_where(each => each is :parcel(_)) }
+  while @posted.find_where(each => each.box == box and each.letter != :parcel(box)) is some(at) {
+    @satchel.push(@posted.remove(at).letter)
+  }
+
+  letter = @satchel.remove(try in_hand)
+  @posted.push(Posted { letter, box })
+  letter
+}
+
+// Empties the satchel onto the boat.
+pub fn Mail.unload(edit self) {
+  claim @manifest == old @manifest and @posted == old @posted and @satchel.is_empty()
+
+  @aboard.extend(@satchel)
+  @satchel.clear()
+}
