@@ -1,0 +1,155 @@
+// The shore: its houses, piers, lanes and dogs. A route's number decides all of it.
+import random
+import ./boat { Course, detour_columns }
+import ./mail { HouseId, house_count }
+import ./space { Area, Cell }
+
+pub type RouteNumber = Int where it >= 1
+
+// The rows of the shore, from north to south.
+pub const box_row = 3
+pub const lane_row = 4
+pub const beach_row = 5
+pub const pier_end_row = 11
+const lighthouse_box_row = 17
+const point_row = 21
+
+const wet_rows = 2
+const dog_length = 3
+const sender_count = 7
+
+// Where the first pier is, and how far a headland's piers are from the boat's detour, in columns.
+const first_pier_column = 60
+const pier_to_detour = 14
+const detour_to_pier = 17
+const last_pier_to_finish = 44
+
+const names: List<Text> = [
+  "Abbott", "Baxter", "Bixby", "Crane", "Delgado", "Eriksen", "Finch", "Gupta", "Hale", "Holt",
+  "Ito", "Kowalski", "Lindgren", "Marsh", "Moreau", "Novak", "Okafor", "Pruitt", "Quill", "Rossi",
+  "Sato", "Tuttle", "Voss", "Wrigley",
+]
+
+pub type Ground = water | brush | lane | planks | wet_planks
+
+pub fn Ground.is_footing(self) -> Bool { self is :lane | :planks | :wet_planks }
+
+// `stop` is the same for the houses that one trip ashore can serve.
+pub data House { name: Text, box: Cell, stop: Int, is_lighthouse: Bool = false }
+
+// The last rows of a wet pier are slippery.
+pub data Pier { area: Area, stop: Int, is_wet: Bool }
+
+pub data Route {
+  number: RouteNumber,
+  houses: List<House> = [],
+  piers: List<Pier> = [],
+  lanes: List<Area> = [],
+  dogs: List<Area> = [],
+  // The column of each headland's point.
+  headlands: List<Int> = [],
+  course: Course = Course { detours: [] },
+  finish_column: Int = 0,
+  // Whose parcel belongs in each pigeonhole of the boat's rack.
+  rack: List<HouseId> = [],
+  senders: List<HouseId> = [],
+}
+
+data PierPlan { width: Int, is_wet: Bool = false, has_dog: Bool = false }
+
+type StopPlan = single(PierPlan) | headland(before: PierPlan, after: PierPlan)
+
+// The piers get narrower, and each hazard is met alone before it's met with the other.
+fn plan_stops(edit rng: random.Rng) -> List<StopPlan> {
+  is_wet = rng.chance(0.5)
+  [
+    :single(PierPlan { width: 7 }),
+    :single(PierPlan { width: 7, has_dog: true }),
+    :headland(PierPlan { width: 7, is_wet: true }, PierPlan { width: 5 }),
+    :single(PierPlan { width: 5, is_wet, has_dog: not is_wet }),
+    :headland(PierPlan { width: 5, has_dog: true }, PierPlan { width: 5, is_wet: not is_wet }),
+    :single(PierPlan { width: 5, is_wet: true, has_dog: true }),
+  ]
+}
+
+pub fn Route.new(number: RouteNumber) -> Route {
+  var rng = random.new(number), route = Route { number }, column = first_pier_column
+  for stop, plan in plan_stops(edit rng) {
+    if stop > 0 { column += 56 + rng.below(9) }
+    match plan {
+      :single(pier) => route.add_pier(column, stop, pier, edit rng)
+      :headland(before, after) => {
+        route.add_pier(column, stop, before, edit rng)
+        column = route.add_headland(column, stop, edit rng)
+        route.add_pier(column, stop, after, edit rng)
+      }
+    }
+  }
+
+  route.finish_column = column + last_pier_to_finish
+  for house in 0..house_count { route.rack.push(house) }
+  route.senders = rng.sample(route.rack, sender_count)
+  rng.shuffle(edit route.rack)
+  route
+}
+
+fn Route.unused_name(self, edit rng: random.Rng) -> Text {
+  unused = names.filter(name => not @houses.any(house => house.name == name))
+  rng.choice(unused) else panic("there are more names than houses")
+}
+
+fn Route.add_pier(edit self, column: Int, stop: Int, plan: PierPlan, edit rng: random.Rng) {
+  @houses.push(House { name: @unused_name(edit rng), box: Cell { column, row: box_row }, stop })
+  @lanes.push(Area.around(column, plan.width, lane_row, lane_row))
+  area = Area.around(column, plan.width, beach_row, pier_end_row)
+  @piers.push(Pier { area, stop, is_wet: plan.is_wet })
+  if plan.has_dog {
+    row = 7 + rng.below(2)
+    @dogs.push(Area { ..area, top: row, bottom: row })
+  }
+}
+
+// A lane crosses the headland's neck from the pier at `start`, and a path leads from it out to the
+// lighthouse. Returns the column at which the lane ends.
+fn Route.add_headland(edit self, start: Int, stop: Int, edit rng: random.Rng) -> Int {
+  middle = start + pier_to_detour + detour_columns / 2
+  end = start + pier_to_detour + detour_columns + detour_to_pier
+  @course.detours.push(start + pier_to_detour)
+  @headlands.push(middle)
+  @lanes.push(Area { left: start, right: end, top: lane_row, bottom: lane_row })
+  @lanes.push(Area.around(middle, dog_length, beach_row, lighthouse_box_row - 1))
+  box = Cell { column: middle, row: lighthouse_box_row }
+  @houses.push(House { name: @unused_name(edit rng), box, stop, is_lighthouse: true })
+
+  row = 9 + rng.below(4)
+  @dogs.push(Area.around(middle, dog_length, row, row))
+  for from in [start, middle] {
+    @dogs.push(Area.around(from + 14 + rng.below(14), dog_length, lane_row, lane_row))
+  }
+
+  end
+}
+
+// A headland narrows towards its point about as steeply as the boat's detour does.
+fn is_on_headland(middle: Int, cell: Cell) -> Bool {
+  cell.row <= point_row and 2 * (cell.column - middle).abs() <= 8 + 3 * (point_row - cell.row)
+}
+
+pub fn Route.ground_at(self, cell: Cell) -> Ground {
+  if @piers.first_where(pier => pier.area.has(cell)) is some(pier) {
+    return if pier.is_wet and cell.row > pier_end_row - wet_rows { :wet_planks } else { :planks }
+  }
+
+  if @lanes.any(lane => lane.has(cell)) { return :lane }
+  is_land = cell.row <= beach_row or @headlands.any(middle => is_on_headland(middle, cell))
+  if is_land { :brush } else { :water }
+}
+
+// Returns the house whose box can be reached from this cell.
+pub fn Route.box_in_reach(self, cell: Cell) -> HouseId? {
+  HouseId.of(
+    try @houses.find_where(
+      house => Area.around(house.box.column, 7, house.box.row - 2, house.box.row + 2).has(cell)
+    )
+  )
+}

@@ -1,0 +1,50 @@
+test "a route has ten houses with different names, and a pigeonhole for each" (
+  number: RouteNumber,
+) {
+  route = Route.new(number)
+  expect route.houses.size == 10 and Set.of(route.houses.map(house => house.name)).size == 10
+  expect route.rack.sorted() == [0, 1, 2, 3, 4, 5, 6, 7, 8, 9]
+  expect Set.of(route.senders).size == 7
+}
+
+test "a number always gives the same route, and another gives another" {
+  expect Route.new(7) == Route.new(7)
+  expect Route.new(7).houses != Route.new(8).houses
+}
+
+test "dogs lie on dry footing" (number: RouteNumber) {
+  route = Route.new(number)
+  for dog in route.dogs {
+    for column in dog.left..=dog.right {
+      expect route.ground_at(Cell { column, row: dog.top }) is :lane | :planks
+    }
+  }
+}
+
+test "a wet pier is slippery for its last two rows" {
+  route = Route.new(1)
+  column = route.houses[2].box.column
+  expect [3, 4, 5, 9, 10, 11, 12].map(row => route.ground_at(Cell { column, row }))
+    == [Ground.brush, :lane, :planks, :planks, :wet_planks, :wet_planks, :water]
+}
+
+test "a box is reached from the top of its pier" {
+  route = Route.new(1)
+  expect route.box_in_reach(Cell { column: 57, row: 5 }) == some(0)
+  expect route.box_in_reach(Cell { column: 63, row: 4 }) == some(0)
+  expect route.box_in_reach(Cell { column: 60, row: 6 }) is none
+}
+
+test "the boat never runs aground or hits a pier" {
+  route = Route.new(each(1..=3))
+  for distance in 0..route.course.distance_to(route.finish_column) by 100 {
+    hull = route.course.boat_at(distance, :weekday)
+    bow = hull.bow.cell()
+    for column in bow.column - 30..=bow.column + 6 {
+      for row in 0..32 {
+        cell = Cell { column, row }
+        if hull.covers(cell.center()) { expect route.ground_at(cell) is :water }
+      }
+    }
+  }
+}
