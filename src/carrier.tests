@@ -1,0 +1,105 @@
+// Route 1's first pier is dry and has no dog. It covers columns 57 to 63.
+const shore = Route.new(1)
+
+// A carrier, and a boat that moves five columns a second.
+data Trial { carrier: Carrier, distance: Int }
+
+fn boat_at(distance: Int) -> Boat { shore.course.boat_at(distance, :weekday) }
+
+fn at_bow(column: Int) -> Trial {
+  distance = shore.course.distance_to(column)
+  Trial { carrier: Carrier.new(boat_at(distance)), distance }
+}
+
+fn on_foot(column: Int, row: Int, heading: Heading, bow_column: Int = 0) -> Trial {
+  carrier = Carrier { at: Cell { column, row }.center(), stance: :running, heading }
+  Trial { ..at_bow(bow_column), carrier }
+}
+
+fn Trial.jump(edit self) { @carrier.jump(shore, boat_at(@distance)) }
+
+fn Trial.wait(edit self, ticks: Int) -> List<Event> {
+  var events = List<Event>()
+  for _ in 0..ticks {
+    @distance += 25
+    if @carrier.tick(shore, boat_at(@distance)) is some(event) { events.push(event) }
+  }
+
+  events
+}
+
+fn Trial.place(self) -> (Int, Int) { (@carrier.at.cell().column, @carrier.at.cell().row) }
+
+test "a jump drifts three columns with the boat, so it has to begin before the pier" {
+  (column, event) = each((53, Event.splashed), (54, :landed), (60, :landed), (61, :splashed))
+  var trial = at_bow(column)
+  predicted = landing_from(boat_at(trial.distance))
+  trial.jump()
+  expect trial.wait(12) == [event]
+  expect trial.place() == (column + 3, 11) and trial.carrier.at == predicted
+}
+
+test "a leap back is judged by where the stern is on landing, and not at takeoff" {
+  (bow_column, event) = each((83, Event.boarded), (84, :splashed))
+  var trial = on_foot(60, 11, :south, bow_column)
+  expect boat_at(trial.distance).covers(Cell { column: 60, row: 14 }.center())
+  trial.jump()
+  expect trial.wait(12) == [event]
+}
+
+test "a leap can meet a boat that hadn't arrived at takeoff" {
+  var trial = on_foot(60, 11, :south, bow_column: 54)
+  expect not boat_at(trial.distance).covers(Cell { column: 60, row: 14 }.center())
+  trial.jump()
+  expect trial.wait(12) == [Event.boarded]
+}
+
+test "a leap from too far up the pier falls short" {
+  var trial = on_foot(60, 9, :south, bow_column: 65)
+  trial.jump()
+  expect trial.wait(12) == [Event.splashed]
+}
+
+test "a swimmer is hauled in at the stern, and can't jump before reaching the bow" {
+  var trial = at_bow(10)
+  trial.jump()
+  expect trial.wait(62) == [Event.splashed, :fished_out]
+  trial.jump()
+  expect trial.carrier.stance == :aboard(2600)
+  expect trial.wait(26).is_empty() and trial.carrier == Carrier.new(boat_at(trial.distance))
+}
+
+test "a run ends at either end of a dry pier" {
+  (heading, row) = each((Heading.north, 4), (:south, 11))
+  var trial = on_foot(60, 8, heading)
+  expect trial.wait(40).is_empty()
+  expect trial.place() == (60, row) and trial.carrier.stance is :standing
+}
+
+test "the opposite direction stops a run, and asking again starts it" {
+  var trial = on_foot(60, 8, :north)
+  trial.carrier.steer(:south)
+  expect trial.wait(8).is_empty() and trial.place() == (60, 8)
+  trial.carrier.steer(:south)
+  expect trial.wait(8).is_empty() and trial.place() == (60, 10)
+}
+
+test "a turn that's asked for early is taken at the next path" {
+  lighthouse = shore.houses[3].box
+  var trial = on_foot(lighthouse.column - 8, 4, :east)
+  trial.carrier.steer(:south)
+  expect trial.wait(24).is_empty() and trial.place() == (lighthouse.column - 1, 7)
+}
+
+test "a leap into a house is refused" {
+  var trial = on_foot(60, 5, :north)
+  trial.jump()
+  expect trial.carrier.stance is :running
+}
+
+test "a jump from the bow never comes down in the brush of a headland" {
+  pace = each(boat.Pace.all)
+  for distance in 0..shore.course.distance_to(shore.finish_column) by 5 {
+    expect shore.ground_at(landing_from(shore.course.boat_at(distance, pace)).cell()) is not :brush
+  }
+}
