@@ -1,0 +1,132 @@
+// One run of a route: what the player's commands do, and what happens on each tick.
+import ./boat { Boat, Pace }
+import ./carrier { Carrier, Event, Heading }
+import ./mail { HouseId, Mail, house_count }
+import ./route { Route, RouteNumber }
+
+pub type Pigeonhole = Int where 0 <= it < house_count
+
+pub type Command = pick(Pigeonhole) | steer(Heading) | jump | swap
+
+// Something that the player should be told about.
+pub type News =
+  | moved(Event)
+  | satchel_full
+  | delivered(HouseId)
+  | misdelivered(HouseId)
+  | nothing_delivered
+
+pub type Game {
+  pub readonly route: Route,
+  pub readonly pace: Pace,
+  pub readonly ticks: Int = 0,
+  pub readonly carrier: Carrier,
+  pub readonly mail: Mail,
+  pub readonly times_fished_out: Int = 0,
+}
+
+pub fn Game.new(number: RouteNumber, pace: Pace) -> Game {
+  route = Route.new(number)
+  carrier = Carrier.new(route.course.boat_at(0, pace))
+  mail = Mail.new(route.senders)
+  Game { route, pace, carrier, mail }
+}
+
+// The boat isn't stored, so nothing but the count of ticks can move it or hold it back.
+pub fn Game.distance(self) -> Int { @ticks * @pace.speed }
+
+pub fn Game.boat(self) -> Boat { @route.course.boat_at(@distance(), @pace) }
+
+// A jump or a swim that's under way at the finish is seen through, so that it's counted.
+pub fn Game.is_over(self) -> Bool {
+  @distance() >= @route.course.distance_to(@route.finish_column)
+    and @carrier.stance is not :airborne(_, _) | :swimming(_)
+}
+
+// Returns the box that the carrier could swap the mail at right now.
+pub fn Game.box_in_reach(self) -> HouseId? {
+  if @carrier.is_on_foot() { @route.box_in_reach(@carrier.at.cell()) } else { none }
+}
+
+pub fn Game.obey(edit self, command: Command) -> News? {
+  // No key holds the boat back.
+  claim @ticks == old @ticks and @pace == old @pace and @route == old @route
+
+  claim @times_fished_out == old @times_fished_out and @mail.manifest == old @mail.manifest
+
+  // A jump from the bow has the boat's velocity, plus a spring straight towards the shore.
+  claim if command is :jump and old @carrier.stance == :aboard(0) {
+    @carrier.at == @boat().bow
+      and @carrier.stance is :airborne(velocity, _)
+      and velocity.x == @boat().velocity.x
+      and velocity.y == @boat().velocity.y - 50
+  }
+
+  // No key steers a jump or cuts a swim short.
+  claim if old @carrier.stance is :airborne(_, _) | :swimming(_) {
+    @carrier.stance == old @carrier.stance and @carrier.at == old @carrier.at
+  }
+
+  // Only a swap changes what's in the boxes, and nothing passes between the boat and the shore.
+  claim command is :swap or @mail.posted == old @mail.posted
+  claim (old @carrier).is_aboard() or @mail.aboard == old @mail.aboard
+
+  match command {
+    :pick(pigeonhole) => return @pick(@route.rack[pigeonhole])
+    :steer(heading) => @carrier.steer(heading)
+    :jump => @carrier.jump(@route, @boat())
+    :swap => return @swap(try @box_in_reach())
+  }
+
+  none
+}
+
+fn Game.pick(edit self, house: HouseId) -> News? {
+  if not @carrier.is_aboard() {
+    @mail.take_in_hand(house)
+  } else if not @mail.pack_or_unpack(house) {
+    return :satchel_full
+  }
+
+  none
+}
+
+fn Game.swap(edit self, box: HouseId) -> News {
+  @carrier.start_swap()
+  left = @mail.swap(box) else return :nothing_delivered
+  if left == :parcel(box) { :delivered(box) } else { :misdelivered(box) }
+}
+
+pub fn Game.tick(edit self) -> News? {
+  // The boat goes on, whatever the carrier is doing.
+  claim @distance() == (old self).distance() + @pace.speed
+  claim @pace == old @pace and @route == old @route
+
+  // A jump keeps its velocity. It ends aboard exactly if the deck is under it once the boat has
+  // moved.
+  claim if old @carrier.stance is :airborne(velocity, ticks_left) {
+    @carrier.at == (old @carrier.at).plus(velocity)
+      and if ticks_left > 1 {
+        @carrier.stance == :airborne(velocity, ticks_left - 1)
+      } else {
+        @carrier.is_aboard() == @boat().covers(@carrier.at)
+      }
+  }
+
+  // Every swim ends aboard and is counted then, and nothing else is counted.
+  spec was_swimming = old @carrier.stance is :swimming(_)
+  claim @times_fished_out
+    == old @times_fished_out + if was_swimming and @carrier.is_aboard() { 1 } else { 0 }
+  claim if old @carrier.stance is :swimming(ticks_left) {
+    if ticks_left > 1 { @carrier.stance == :swimming(ticks_left - 1) } else { @carrier.is_aboard() }
+  }
+
+  // The lake takes no letters, and time alone delivers none.
+  claim @mail.manifest == old @mail.manifest and @mail.posted == old @mail.posted
+
+  @ticks += 1
+  event = try @carrier.tick(@route, @boat())
+  if event is :fished_out { @times_fished_out += 1 }
+  if event is :boarded | :fished_out { @mail.unload() }
+  :moved(event)
+}

@@ -1,0 +1,81 @@
+import ./mail { Letter }
+
+fn Game.wait(edit self, ticks: Int) -> List<News> {
+  var all_news = List<News>()
+  for _ in 0..ticks {
+    if @tick() is some(news) { all_news.push(news) }
+  }
+
+  all_news
+}
+
+fn Game.pick_parcel(edit self, house: HouseId) -> News? {
+  @obey(:pick(@route.rack.find(house) else panic("every house has a pigeonhole")))
+}
+
+// Packs these parcels, jumps to the first pier and runs up to its box.
+fn at_first_box(parcels: [HouseId]) -> Game {
+  var game = Game.new(1, :weekday)
+  for house in parcels { expect game.pick_parcel(house) is none }
+  expect game.wait(228).is_empty() and game.obey(:jump) is none
+  expect game.wait(40) == [News.moved(:landed)]
+  game
+}
+
+fn Game.run_down_and_leap(edit self) -> List<News> {
+  _ = @obey(:steer(:south))
+  _ = @wait(38)
+  _ = @obey(:jump)
+  @wait(12)
+}
+
+test "a parcel is run up the pier, and the outgoing letter is brought back" {
+  var game = at_first_box([0])
+  expect game.mail.has_outgoing(0)
+  expect game.obey(:swap) == some(News.delivered(0)) and game.mail.collected() == 0
+  expect game.run_down_and_leap() == [News.moved(:boarded)]
+  expect (game.mail.delivered(), game.mail.collected(), game.times_fished_out) == (1, 1, 0)
+}
+
+test "someone else's parcel earns nothing" {
+  var game = at_first_box([1, 0])
+  expect game.obey(:swap) == some(News.misdelivered(0)) and game.mail.delivered() == 0
+}
+
+test "ashore, a key takes a packed parcel in hand, but can't fetch one from the boat" {
+  var game = at_first_box([1, 0])
+  _ = game.pick_parcel(0)
+  _ = game.pick_parcel(2)
+  expect game.mail.carried() == [0, 1]
+}
+
+test "a fourth parcel doesn't fit" {
+  var game = Game.new(1, :weekday)
+  expect [0, 1, 2, 3].map(house => game.pick_parcel(house))
+    == [none, none, none, some(News.satchel_full)]
+}
+
+test "dawdling ends in a swim, and the satchel comes back too" {
+  var game = at_first_box([0, 1])
+  _ = game.obey(:swap)
+  _ = game.wait(40)
+  expect game.run_down_and_leap() == [News.moved(:splashed)]
+  expect game.wait(50) == [News.moved(:fished_out)] and game.times_fished_out == 1
+  expect game.mail.aboard.has(Letter.parcel(1)) and game.mail.collected() == 1
+}
+
+test "a carrier who stays ashore is left behind with the outgoing mail" {
+  var game = at_first_box([0])
+  _ = game.obey(:swap)
+  while not game.is_over() { _ = game.tick() }
+  expect (game.mail.delivered(), game.mail.collected(), game.times_fished_out) == (1, 0, 0)
+}
+
+test "a jump at the finish line is still counted" {
+  var game = Game.new(1, :express)
+  finish = game.route.course.distance_to(game.route.finish_column)
+  while game.distance() + 30 < finish { _ = game.tick() }
+  _ = game.obey(:jump)
+  while not game.is_over() { _ = game.tick() }
+  expect game.times_fished_out == 1
+}
