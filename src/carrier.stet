@@ -7,6 +7,8 @@ import ./space { Cell, Point }
 const run_speed = 50
 const deck_speed = 100
 pub const leap_ticks = 12
+const skid_ticks = 8
+const sprawl_ticks = 16
 pub const swap_ticks = 8
 pub const swim_ticks = 50
 
@@ -30,6 +32,8 @@ fn Heading.next_to(self, cell: Cell) -> Cell {
 pub type Stance =
   | aboard(astern: Int)  // walking forward until this is 0, which is the bow
   | airborne(velocity: Point, ticks_left: Int)
+  | skidding(speed: Int, ticks_left: Int)  // eastward, after landing on wet planks
+  | sprawled(ticks_left: Int)
   | running
   | standing
   | swapping(ticks_left: Int)
@@ -74,6 +78,13 @@ pub fn Carrier.jump(edit self, route: Route, boat: Boat) {
   }
 }
 
+// A dog only trips someone whose feet are on the ground.
+pub fn Carrier.trip(edit self) {
+  require @is_on_foot()
+
+  @stance = :sprawled(sprawl_ticks)
+}
+
 pub fn Carrier.start_swap(edit self) { @stance = :swapping(swap_ticks) }
 
 // Moves on by one tick. `boat` is where the boat is at the end of that tick.
@@ -82,8 +93,21 @@ pub fn Carrier.tick(edit self, route: Route, boat: Boat) -> Event? {
     :aboard(astern) => @stand_on_deck(boat, max(astern - deck_speed, 0))
     :airborne(velocity, ticks_left) => {
       @at = @at.plus(velocity)
-      if ticks_left <= 1 { return @come_down(route, boat) }
+      if ticks_left <= 1 { return @come_down(route, boat, velocity) }
       @stance = :airborne(velocity, ticks_left - 1)
+    }
+    :skidding(speed, ticks_left) => {
+      @at.x += speed
+      if not route.ground_at(@at.cell()).is_footing() { return @fall_in() }
+      @stance = if ticks_left > 1 { :skidding(speed, ticks_left - 1) } else { :running }
+    }
+    :sprawled(ticks_left) => {
+      @stance = if ticks_left > 1 { :sprawled(ticks_left - 1) } else { :running }
+    }
+    :running if route.ground_at(@at.cell()) is :wet_planks => {
+      // Wet planks give no grip to turn or stop, even at the end of the pier.
+      @at = @at.plus(@heading.stride())
+      if not route.ground_at(@at.cell()).is_footing() { return @fall_in() }
     }
     :running | :standing => {
       @turn(route)
@@ -111,14 +135,16 @@ fn Carrier.stand_on_deck(edit self, boat: Boat, astern: Int) {
   self = Carrier { at: boat.point_astern(astern), stance: :aboard(astern) }
 }
 
-fn Carrier.come_down(edit self, route: Route, boat: Boat) -> Event {
+fn Carrier.come_down(edit self, route: Route, boat: Boat, velocity: Point) -> Event {
   if boat.covers(@at) {
     @stance = :aboard(boat.locate(@at).astern)
     return :boarded
   }
 
-  if not route.ground_at(@at.cell()).is_footing() { return @fall_in() }
-  @stance = :running
+  ground = route.ground_at(@at.cell())
+  if not ground.is_footing() { return @fall_in() }
+  skids = ground is :wet_planks and velocity.x != 0
+  @stance = if skids { :skidding(velocity.x, skid_ticks) } else { :running }
   :landed
 }
 

@@ -103,3 +103,31 @@ test "a jump from the bow never comes down in the brush of a headland" {
     expect shore.ground_at(landing_from(shore.course.boat_at(distance, pace)).cell()) is not :brush
   }
 }
+
+// The third house's pier is wet, and reaches three columns to each side of this one.
+const wet_column = shore.houses[2].box.column
+
+test "a landing on wet planks skids two more columns with the boat's speed" {
+  var trial = at_bow(wet_column - 3)
+  trial.jump()
+  expect trial.wait(20) == [Event.landed]
+  expect trial.place() == (wet_column + 2, 11) and trial.carrier.stance is :running
+}
+
+test "a late landing skids off the far side" {
+  var trial = at_bow(wet_column - 1)
+  trial.jump()
+  expect trial.wait(20) == [Event.landed, :splashed]
+}
+
+test "there's no stopping or turning on wet planks" {
+  var trial = on_foot(wet_column, 10, :south)
+  trial.carrier.steer(each(Heading.all))
+  expect trial.wait(6) == [Event.splashed]
+}
+
+test "a leap from wet planks reaches the boat" {
+  var trial = on_foot(wet_column, each(10, 11), :south, bow_column: wet_column + 5)
+  trial.jump()
+  expect trial.wait(12) == [Event.boarded]
+}

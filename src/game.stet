@@ -3,6 +3,7 @@ import ./boat { Boat, Pace }
 import ./carrier { Carrier, Event, Heading }
 import ./mail { HouseId, Mail, house_count }
 import ./route { Route, RouteNumber }
+import ./space { Area }
 
 pub type Pigeonhole = Int where 0 <= it < house_count
 
@@ -11,6 +12,7 @@ pub type Command = pick(Pigeonhole) | steer(Heading) | jump | swap
 // Something that the player should be told about.
 pub type News =
   | moved(Event)
+  | tripped
   | satchel_full
   | delivered(HouseId)
   | misdelivered(HouseId)
@@ -23,6 +25,7 @@ pub type Game {
   pub readonly carrier: Carrier,
   pub readonly mail: Mail,
   pub readonly times_fished_out: Int = 0,
+  pub readonly woken_dogs: List<Area> = [],
 }
 
 pub fn Game.new(number: RouteNumber, pace: Pace) -> Game {
@@ -125,8 +128,20 @@ pub fn Game.tick(edit self) -> News? {
   claim @mail.manifest == old @mail.manifest and @mail.posted == old @mail.posted
 
   @ticks += 1
-  event = try @carrier.tick(@route, @boat())
+  moved = @carrier.tick(@route, @boat())
+  if @carrier.is_on_foot() and @sleeping_dog_underfoot() is some(dog) {
+    @woken_dogs.push(dog)
+    @carrier.trip()
+    return :tripped
+  }
+
+  event = try moved
   if event is :fished_out { @times_fished_out += 1 }
   if event is :boarded | :fished_out { @mail.unload() }
   :moved(event)
+}
+
+// A dog that's been woken keeps out of the way.
+fn Game.sleeping_dog_underfoot(self) -> Area? {
+  @route.dogs.first_where(dog => dog.has(@carrier.at.cell()) and not @woken_dogs.has(dog))
 }

@@ -79,3 +79,31 @@ test "a jump at the finish line is still counted" {
   while not game.is_over() { _ = game.tick() }
   expect game.times_fished_out == 1
 }
+
+// Lands on the second pier, and runs until the dog is two rows ahead.
+fn nearing_a_dog() -> Game {
+  var game = Game.new(1, :weekday)
+  dog = game.route.dogs[0]
+  while game.carrier.at.cell().column < dog.left { _ = game.tick() }
+  _ = game.obey(:jump)
+  while not game.carrier.is_on_foot() or game.carrier.at.cell().row > dog.top + 2 {
+    _ = game.tick()
+  }
+
+  game
+}
+
+test "a sleeping dog trips the carrier once, and then keeps out of the way" {
+  var game = nearing_a_dog()
+  expect game.wait(28) == [News.tripped] and game.box_in_reach() is none
+  expect game.wait(20).is_empty() and game.box_in_reach() == some(1)
+  _ = game.obey(:steer(:south))
+  expect game.wait(40).is_empty() and game.carrier.at.cell().row == 11
+}
+
+test "a leap clears a dog and leaves it asleep" {
+  var game = nearing_a_dog()
+  _ = game.obey(:jump)
+  expect game.wait(24) == [News.moved(:landed)]
+  expect game.woken_dogs.is_empty() and game.box_in_reach() == some(1)
+}
