@@ -34,8 +34,9 @@ pub type Ground = water | brush | lane | planks | wet_planks
 
 pub fn Ground.is_footing(self) -> Bool { self is :lane | :planks | :wet_planks }
 
-// `stop` is the same for the houses that one trip ashore can serve.
-pub data House { name: Text, box: Cell, stop: Int, is_lighthouse: Bool = false }
+// `reach` is where the box can be reached from. `stop` is the same for the houses that one trip
+// ashore can serve.
+pub data House { name: Text, box: Cell, reach: Area, stop: Int, is_lighthouse: Bool = false }
 
 // The last rows of a wet pier are slippery.
 pub data Pier { area: Area, stop: Int, is_wet: Bool }
@@ -99,7 +100,9 @@ fn Route.unused_name(self, edit rng: random.Rng) -> Text {
 }
 
 fn Route.add_pier(edit self, column: Int, stop: Int, plan: PierPlan, edit rng: random.Rng) {
-  @houses.push(House { name: @unused_name(edit rng), box: Cell { column, row: box_row }, stop })
+  box = Cell { column, row: box_row }
+  reach = Area.around(column, plan.width, lane_row, beach_row)
+  @houses.push(House { name: @unused_name(edit rng), box, reach, stop })
   @lanes.push(Area.around(column, plan.width, lane_row, lane_row))
   area = Area.around(column, plan.width, beach_row, pier_end_row)
   @piers.push(Pier { area, stop, is_wet: plan.is_wet })
@@ -119,7 +122,8 @@ fn Route.add_headland(edit self, start: Int, stop: Int, edit rng: random.Rng) ->
   @lanes.push(Area { left: start, right: end, top: lane_row, bottom: lane_row })
   @lanes.push(Area.around(middle, dog_length, beach_row, lighthouse_box_row - 1))
   box = Cell { column: middle, row: lighthouse_box_row }
-  @houses.push(House { name: @unused_name(edit rng), box, stop, is_lighthouse: true })
+  reach = Area.around(middle, dog_length, box.row - 2, box.row - 1)
+  @houses.push(House { name: @unused_name(edit rng), box, reach, stop, is_lighthouse: true })
 
   row = 9 + rng.below(4)
   @dogs.push(Area.around(middle, dog_length, row, row))
@@ -147,9 +151,5 @@ pub fn Route.ground_at(self, cell: Cell) -> Ground {
 
 // Returns the house whose box can be reached from this cell.
 pub fn Route.box_in_reach(self, cell: Cell) -> HouseId? {
-  HouseId.of(
-    try @houses.find_where(
-      house => Area.around(house.box.column, 7, house.box.row - 2, house.box.row + 2).has(cell)
-    )
-  )
+  HouseId.of(try @houses.find_where(house => house.reach.has(cell)))
 }

@@ -48,3 +48,12 @@ test "the boat never runs aground or hits a pier" {
     }
   }
 }
+
+test "wherever a pier's box is in reach, the way back is straight down" (number: RouteNumber) {
+  route = Route.new(number)
+  for house in route.houses.filter(each => not each.is_lighthouse) {
+    for column in house.reach.left..=house.reach.right {
+      expect route.ground_at(Cell { column, row: pier_end_row }).is_footing()
+    }
+  }
+}

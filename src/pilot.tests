@@ -1,0 +1,86 @@
+// A player for the tests, who goes by what's in sight and gives the commands that a person could.
+import ./carrier { Heading, landing_from }
+import ./game { Command, Game }
+import ./mail { HouseId }
+import ./route { Pier, lane_row, pier_end_row }
+import ./space { Cell }
+
+pub data Pilot {
+  // Whether to cross a headland on foot, or to go back to the boat from each pier.
+  stays_ashore: Bool = true,
+  // How many ticks to dither at each box.
+  hesitation: Int = 0,
+  waited: Int = 0,
+}
+
+fn pier_of(game: Game, house: HouseId) -> Pier? {
+  game.route.piers.first_where(
+    pier => pier.area.left <= game.route.houses[house].box.column <= pier.area.right
+  )
+}
+
+fn house_ahead(game: Game) -> HouseId? {
+  HouseId.of(
+    try game.route.houses.find_where(
+      house => not house.is_lighthouse and house.box.column > game.boat().bow.cell().column
+    )
+  )
+}
+
+fn Pilot.on_deck(self, game: Game) -> Command? {
+  next = try house_ahead(game)
+  for hole in 0..10 {
+    house = game.route.rack[hole]
+    is_due = house == next + game.mail.carried().size
+      and game.route.houses[house].stop == game.route.houses[next].stop
+    if is_due and (@stays_ashore or house == next) { return :pick(hole) }
+  }
+
+  pier = try pier_of(game, next)
+  if landing_from(game.boat()).cell().column == pier.area.left + 1 { :jump } else { none }
+}
+
+fn heading_towards(cell: Cell, box: Cell) -> Heading {
+  if (cell.column - box.column).abs() > 3 or box.row > lane_row and cell.column < box.column - 1 {
+    if cell.row == lane_row { :east } else { :north }
+  } else if box.row > cell.row {
+    :south
+  } else {
+    :north
+  }
+}
+
+fn go(game: Game, heading: Heading) -> Command? {
+  if game.carrier.heading != heading or game.carrier.stance is :standing { return :steer(heading) }
+  cell = game.carrier.at.cell()
+  ahead = Cell { column: cell.column + heading.columns, row: cell.row + heading.rows }
+  if game.route.dogs.any(dog => dog.has(ahead)) { :jump } else { none }
+}
+
+fn Pilot.ashore(edit self, game: Game) -> Command? {
+  cell = game.carrier.at.cell()
+  if game.mail.carried().first() is some(house) {
+    if game.box_in_reach() != some(house) {
+      return go(game, heading_towards(cell, game.route.houses[house].box))
+    }
+
+    @waited += 1
+    if @waited <= @hesitation { return none }
+    @waited = 0
+    return :swap
+  }
+
+  // Wait at the top of the pier, since its end may be too wet to stop on.
+  if game.boat().bow.cell().column < cell.column - 4 { return none }
+  if cell.row == pier_end_row and game.carrier.heading is :south { :jump } else { go(game, :south) }
+}
+
+pub fn Pilot.command(edit self, game: Game) -> Command? {
+  if game.carrier.is_aboard() {
+    @on_deck(game)
+  } else if game.carrier.is_on_foot() {
+    @ashore(game)
+  } else {
+    none
+  }
+}

@@ -1,0 +1,63 @@
+// Tests that play a route from start to finish.
+import ./boat { Pace }
+import ./game { Command, Game }
+import ./pilot { Pilot }
+import ./route { RouteNumber }
+
+// Returns the letters delivered, the letters collected and the times fished out.
+fn tally(number: RouteNumber, pace: Pace, take pilot: Pilot) -> (Int, Int, Int) {
+  var game = Game.new(number, pace)
+  while not game.is_over() {
+    if pilot.command(game) is some(command) { _ = game.obey(command) }
+    _ = game.tick()
+  }
+
+  (game.mail.delivered(), game.mail.collected(), game.times_fished_out)
+}
+
+test "a route can be finished dry, with all of its mail, at every pace" {
+  expect tally(each(1..=60), each(Pace.all), Pilot {}) == (10, 7, 0)
+}
+
+test "going back to the boat at every pier misses both lighthouses" {
+  (delivered, _, fished_out) = tally(each(1..=5), :weekday, Pilot { stays_ashore: false })
+  expect (delivered, fished_out) == (8, 0)
+}
+
+test "a second's hesitation at each box is safe on a weekday, but not on the express" {
+  number = each(1..=5)
+  expect tally(number, :weekday, Pilot { hesitation: 20 }) == (10, 7, 0)
+  expect tally(number, :express, Pilot { hesitation: 20 }).2 > 0
+}
+
+// The pilot gets the carrier onto the piers, where a stray key has the most to upset.
+test "whatever is pressed, the route ends, feet stay on the ground and the tally is true" (
+  number: RouteNumber,
+  pace: Pace,
+  strays: List<(u8, Command)>,
+) {
+  var game = Game.new(number, pace), pilot = Pilot {}, splashes = 0, used = 0, idle = 0
+  while not game.is_over() {
+    if not game.carrier.is_aboard() { idle += 1 }
+    if strays.get(used) is some((delay, stray)) and idle >= delay {
+      (used, idle) = (used + 1, 0)
+      _ = game.obey(stray)
+    } else if pilot.command(game) is some(command) {
+      _ = game.obey(command)
+    }
+
+    if game.tick() is some(:moved(:splashed)) { splashes += 1 }
+    ground = game.route.ground_at(game.carrier.at.cell())
+    match game.carrier.stance {
+      :aboard(_) => expect ground is :water
+      :airborne(_, _) => {}
+      :swimming(_) => expect ground is :water
+      else => expect ground.is_footing()
+    }
+
+    expect game.ticks < 4000
+  }
+
+  expect game.times_fished_out == splashes
+  expect game.mail.aboard.size + game.mail.satchel.size + game.mail.posted.size == 17
+}
