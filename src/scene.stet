@@ -1,4 +1,5 @@
 // Draws the lake from above. Everything has its own glyph, so the game can be read without color.
+import random
 import extra/tui { Frame, Style }
 import ./boat { Boat, Spot, bow_to_stern }
 import ./carrier { landing_from }
@@ -112,8 +113,8 @@ fn hull_color(spot: Spot) -> u8? {
 
 // Returns a number below 100 that looks random, and is always the same for a cell.
 fn scatter(column: Int, row: Int) -> Int {
-  mixed = (column *% 73_856_093) ^ (row *% 19_349_663)
-  ((mixed *% 2_654_435_761) >> 20).floor_mod(100)
+  var rng = random.stream(column, row)
+  rng.below(100)
 }
 
 fn ground_paint(route: Route, cell: Cell, ticks: Int) -> Paint {
