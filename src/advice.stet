@@ -1,0 +1,125 @@
+// What the player needs to know next, in words.
+import ./boat { bow_to_stern }
+import ./carrier { landing_from, leap_ticks }
+import ./game { Game, News }
+import ./mail { HouseId }
+import ./route { Pier }
+
+// Returns the pier that the carrier is on, or else the next one that's to the east.
+fn next_pier(game: Game) -> Pier? {
+  from = if game.carrier.is_aboard() { landing_from(game.boat()) } else { game.carrier.at }
+  game.route.piers.first_where(pier => pier.area.right >= from.cell().column)
+}
+
+// Returns the houses that still want their parcels, on this trip ashore or the next one.
+pub fn houses_due(game: Game) -> List<HouseId> {
+  pier = next_pier(game) else return []
+  var due = List<HouseId>()
+  for id, house in game.route.houses {
+    is_passed = game.carrier.is_aboard() and house.box.column < pier.area.left
+    if house.stop == pier.stop and not is_passed and not game.mail.is_delivered(id) { due.push(id) }
+  }
+
+  due
+}
+
+// When a leap from the pier would meet the boat, in ticks from now.
+pub type Window = opens_in(Int) | closes_in(Int) | closed
+
+pub fn boarding_window(game: Game) -> Window? {
+  if game.carrier.stance is :aboard(_) | :swimming(_) { return none }
+  pier = try next_pier(game)
+  column = max(pier.area.left, game.carrier.at.cell().column)
+  to_bow = game.route.course.distance_to(column) - game.distance()
+  opens = to_bow.floor_div(game.pace.speed) - leap_ticks
+  closes = (to_bow + bow_to_stern).floor_div(game.pace.speed) - leap_ticks
+  if opens > 0 { :opens_in(opens) } else if closes >= 0 { :closes_in(closes) } else { :closed }
+}
+
+pub fn hint(game: Game) -> Text {
+  match game.carrier.stance {
+    :aboard(astern) => hint_aboard(game, is_at_bow: astern == 0)
+    :swimming(_) => "Hold on. The crew is fishing you out."
+    else => hint_ashore(game)
+  }
+}
+
+fn hint_aboard(game: Game, is_at_bow: Bool) -> Text {
+  due = houses_due(game)
+  first = due.first() else return "That was the last pier. Enjoy the ride in."
+  is_packed =
+    due.all(house => game.mail.carried().has(house) or not game.mail.aboard.has(:parcel(house)))
+  if not is_packed and due.size > 1 {
+    return "A headland! Pack all three in order, and stay ashore."
+  }
+
+  if not is_packed {
+    return "Press the number of {game.route.houses[first].name}'s parcel."
+  }
+
+  if not is_at_bow { return "Back to the bow." }
+  "Space jumps. Go early: you keep the boat's speed."
+}
+
+fn hint_ashore(game: Game) -> Text {
+  if game.box_in_reach() is some(box)
+      and not game.mail.is_delivered(box)
+      and not game.mail.carried().is_empty() {
+    return "Enter swaps the mail."
+  }
+
+  carried = game.mail.carried()
+  if houses_due(game).first_where(house => carried.has(house)) is some(id) {
+    house = game.route.houses[id]
+    column = game.carrier.at.cell().column
+    if house.is_lighthouse and column <= house.reach.right {
+      return "→ then ↓ to the lighthouse. Space hops a dog."
+    }
+
+    if column < house.reach.left { return "Take the lane → to {house.name}. Space hops a dog." }
+    if column <= house.reach.right { return "↑ to the box. Space hops a dog." }
+  }
+
+  match boarding_window(game) {
+    some(:opens_in(_)) => "Wait for the boat, somewhere dry."
+    some(:closes_in(_)) => "↓ down the pier, and Space at its end!"
+    some(:closed) | none => missed_hint(game)
+  }
+}
+
+fn missed_hint(game: Game) -> Text {
+  pier = next_pier(game)
+  has_lane = game.route.piers.any(
+    other => pier is some(here) and other.stop == here.stop and other.area.left > here.area.left
+  )
+  if has_lane {
+    "Take the lane → and meet the boat past the headland."
+  } else {
+    "Missed it! Leap in the lake, and they'll fish you out."
+  }
+}
+
+pub fn describe(news: News, game: Game) -> Text? {
+  match news {
+    :moved(:landed) => none
+    :moved(:boarded) => "Safe aboard!"
+    :moved(:splashed) => "SPLASH!"
+    :moved(:fished_out) => "Fished out. The satchel stayed dry."
+    :tripped => "WOOF! Space hops over a sleeping dog."
+    :satchel_full => "The satchel is full. Press a number again to unpack."
+    :delivered(house) => "Delivered to {game.route.houses[house].name}!"
+    :misdelivered(house) => "That isn't {game.route.houses[house].name}'s! Enter takes it back."
+    :nothing_delivered => "Nothing delivered."
+  }
+}
+
+// The postmaster's last word.
+pub fn verdict(game: Game) -> Str {
+  missed = game.route.houses.size - game.mail.delivered()
+  if not game.carrier.is_aboard() { return "The boat came home without you." }
+  if missed == 0 and game.times_fished_out == 0 { return "A perfect run, and dry socks!" }
+
+  if missed == 0 { return "The mail got through, if a little damp." }
+  if game.times_fished_out >= 4 { return "The fish are starting to know you." }
+  if missed <= 3 { "A fair day's work." } else { "The postmaster would like a word." }
+}

@@ -1,0 +1,55 @@
+import ./boat { Pace }
+import ./pilot { Pilot }
+import ./space
+
+// Plays a whole route, and shows the game to `watch` before each tick.
+fn play(pace: Pace, take pilot: Pilot, watch: fn(Game)) -> Game {
+  var game = Game.new(1, pace)
+  while not game.is_over() {
+    if pilot.command(game) is some(command) { _ = game.obey(command) }
+    watch(game)
+    _ = game.tick()
+  }
+
+  game
+}
+
+test "the houses are announced a stop at a time, and leave the list as they're served" {
+  var lists = List<List<HouseId>>()
+  _ = play(:weekday, Pilot {}, game => {
+    due = houses_due(game)
+    if not due.is_empty() { lists.push_unique(due) }
+  })
+
+  expect "{lists}" == "[[0], [1], [2, 3, 4], [3, 4], [4], [5], [6, 7, 8], [7, 8], [8], [9]]"
+}
+
+test "while the countdown runs, a leap from the end of the pier finds the deck" {
+  _ = play(
+    each(Pace.all),
+    Pilot { stays_ashore: each(true, false), hesitation: each(0, 30) },
+    game => {
+      if boarding_window(game) is some(:closes_in(ticks)) and game.carrier.is_on_foot() {
+        pier = next_pier(game) else panic("a window belongs to a pier")
+        column = max(pier.area.left, game.carrier.at.cell().column)
+        for delay in [0, ticks] {
+          later = game.route.course.boat_at((game.ticks + delay + 12) * game.pace.speed, game.pace)
+          expect later.covers(space.Cell { column, row: 14 }.center())
+        }
+      }
+    },
+  )
+}
+
+test "a hint fits beside the countdown" {
+  _ = play(:express, Pilot { stays_ashore: each(true, false), hesitation: each(0, 200) }, game => {
+    expect hint(game).char_count() <= 54
+  })
+}
+
+test "the verdict tells a perfect run from a late one and from an abandoned one" {
+  expect verdict(play(:weekday, Pilot {}, _ => {})) == "A perfect run, and dry socks!"
+  expect verdict(play(:weekday, Pilot { stays_ashore: false }, _ => {})) == "A fair day's work."
+  expect verdict(play(:weekday, Pilot { hesitation: 5000 }, _ => {}))
+    == "The boat came home without you."
+}
