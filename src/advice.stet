@@ -49,9 +49,7 @@ fn hint_aboard(game: Game, is_at_bow: Bool) -> Text {
   first = due.first() else return "That was the last pier. Enjoy the ride in."
   is_packed =
     due.all(house => game.mail.carried().has(house) or not game.mail.aboard.has(:parcel(house)))
-  if not is_packed and due.size > 1 {
-    return "A headland! Pack all three in order, and stay ashore."
-  }
+  if not is_packed and due.size > 1 { return "A headland! Pack all three in order. Stay ashore." }
 
   if not is_packed {
     return "Press the number of {game.route.houses[first].name}'s parcel."
@@ -95,7 +93,7 @@ fn missed_hint(game: Game) -> Text {
   if has_lane {
     "Take the lane → and meet the boat past the headland."
   } else {
-    "Missed it! Leap in the lake, and they'll fish you out."
+    "Missed it! Leap in, and they'll fish you out."
   }
 }
 

@@ -43,7 +43,7 @@ test "while the countdown runs, a leap from the end of the pier finds the deck" 
 
 test "a hint fits beside the countdown" {
   _ = play(:express, Pilot { stays_ashore: each(true, false), hesitation: each(0, 200) }, game => {
-    expect hint(game).char_count() <= 54
+    expect hint(game).char_count() <= 52
   })
 }
 

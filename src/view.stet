@@ -1,18 +1,17 @@
 // What the screen shows, and what each key does.
 import extra/term_ui as ui
 import extra/tui { Key, Style }
+import ./advice
 import ./app { App }
 import ./boat { Pace }
 import ./game { Command }
+import ./panels { pigeonhole_keys }
 import ./route { RouteNumber }
 import ./scene
 import ./space { ticks_per_second }
 
 const min_columns = 80
 const min_rows = 24
-
-// The keys for the rack's pigeonholes, in the order that they're on a keyboard.
-const pigeonhole_keys = "1234567890"
 
 const commands: List<(Key, Command)> = [
   (:char(' '), :jump),
@@ -54,6 +53,12 @@ fn lake(app: App) {
   ui.canvas((edit frame) => scene.draw(edit frame, app.game, app.focus))
 }
 
+fn lake_with_panels(app: App) {
+  panels.above(app.game)
+  lake(app)
+  panels.below(app.game, app.fresh_news())
+}
+
 fn title(edit app: App) {
   lake(app)
   ui.column(padding: (2, 0), () => {
@@ -77,7 +82,7 @@ fn title(edit app: App) {
 }
 
 fn play(edit app: App) {
-  lake(app)
+  lake_with_panels(app)
   for (key, command) in commands {
     if ui.is_pressed(key) { app.obey(command) }
   }
@@ -91,7 +96,7 @@ fn play(edit app: App) {
 }
 
 fn pause(edit app: App) {
-  lake(app)
+  lake_with_panels(app)
   ui.dialog("pause", "Paused", () => {
     if ui.is_pressed(:char('p'), help: "carry on") or ui.is_pressed(:escape) { app.resume() }
     restart_keys(edit app)
@@ -105,6 +110,8 @@ fn report(edit app: App) {
     ui.label("Letters delivered    {game.mail.delivered()} of {game.route.houses.size}")
     ui.label("Outgoing collected   {game.mail.collected()} of {game.mail.outgoing_total()}")
     ui.label("Times fished out     {game.times_fished_out}")
+    ui.label("")
+    ui.label(advice.verdict(game), style: heading_style)
     ui.label("")
     restart_keys(edit app)
   })

@@ -1,3 +1,5 @@
+import ./pilot { Pilot }
+
 // A Session runs the view with no terminal.
 data Player { app: App, session: ui.Session }
 
@@ -39,16 +41,21 @@ test "the keys make a delivery" {
   var player = after_pressing("2")
   pigeonhole = player.app.game.route.rack.find(0) else panic("the first house has a pigeonhole")
   player.press("{(pigeonhole + 1) % 10}")
+  name = copy player.app.game.route.houses[0].name
+  expect player.screen().contains("Next: {name}") and player.screen().contains("Satchel: [{name}]")
   player.wait(228)
   player.press(" ")
   player.wait(40)
   player.press(each("\r", "e"))
+  expect player.screen().contains("Delivered to {name}!") and player.screen().contains("+1 out")
+  expect player.screen().contains("Time left ███████... 3.2s")
   player.press("\x1b[B")
   player.wait(38)
   player.press(" ")
   player.wait(12)
   expect player.app.game.mail.delivered() == 1 and player.app.game.mail.collected() == 1
   expect player.screen().contains("[✓]")
+  expect player.screen().contains("Delivered 1/10   Collected 1/7   Fished out 0")
 }
 
 test "a pause holds everything, and takes no commands" {
@@ -91,4 +98,23 @@ test "n goes back to the title with a fresh run" {
 
 test "q quits from the title, a run and a pause" {
   expect after_pressing(each("q", "1q", "1pq")).session.has_quit()
+}
+
+test "news gives way to the hint after a moment" {
+  var player = after_pressing("21234")
+  expect player.screen().contains("The satchel is full")
+  player.wait(30)
+  expect not player.screen().contains("The satchel is full")
+}
+
+test "every part of a run can be drawn, in a window of any size" {
+  var player = after_pressing("3"), pilot = Pilot { hesitation: each(0, 40) }
+  player.session.resize(each((80, 24), (133, 47)))
+  while player.app.screen is :playing {
+    if pilot.command(player.app.game) is some(command) { player.app.obey(command) }
+    player.app.tick()
+    if player.app.game.ticks % 16 == 0 { expect player.screen().contains("Delivered") }
+  }
+
+  expect player.screen().contains("Letters delivered    {player.app.game.mail.delivered()} of 10")
 }

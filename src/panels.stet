@@ -1,0 +1,148 @@
+// The rows above and below the lake: the tally, the chart, the hint, the satchel and the rack.
+import extra/term_ui as ui
+import extra/tui { Frame, Run, Style }
+import ./advice { Window }
+import ./game { Game }
+import ./mail { HouseId, house_count }
+import ./space { ticks_per_second }
+
+// The keys for the rack's pigeonholes, in the order that they're on a keyboard.
+pub const pigeonhole_keys = "1234567890"
+
+const pigeonholes_per_row = 5
+const pigeonhole_width = 16
+const gauge_width = 10
+const countdown_width = 26
+
+const plain = Style {}
+const faint = Style { dim: true }
+const strong = Style { bold: true }
+const bright = Style { color: :yellow, bold: true }
+const packed = Style { color: :yellow, bold: true, reverse: true }
+const good = Style { color: :green, bold: true }
+const urgent = Style { color: :red, bold: true }
+
+pub fn above(game: Game) {
+  mail = game.mail
+  ui.row(gap: 3, padding: (1, 0), () => {
+    ui.label(game.pace.title, style: bright)
+    ui.spacer()
+    ui.label("Delivered {mail.delivered()}/{house_count}", style: strong)
+    ui.label("Collected {mail.collected()}/{mail.outgoing_total()}", style: strong)
+    ui.label("Fished out {game.times_fished_out}", style: strong)
+  })
+
+  ui.canvas(height: :fixed(1), (edit frame) => draw_chart(edit frame, game))
+}
+
+// The whole route on one row, with the boat and the carrier on it.
+fn draw_chart(edit frame: Frame, game: Game) {
+  frame.put(0, 0, "─".repeat(frame.columns), faint)
+  for id, house in game.route.houses {
+    (mark, style) = if game.mail.is_delivered(id) {
+      ("✓", good)
+    } else if house.is_lighthouse {
+      ("▼", plain)
+    } else {
+      ("┬", plain)
+    }
+
+    put_on_chart(edit frame, game, house.box.column, mark, style)
+  }
+
+  put_on_chart(edit frame, game, game.boat().bow.cell().column, "►", bright)
+  if not game.carrier.is_aboard() {
+    put_on_chart(edit frame, game, game.carrier.at.cell().column, "@", bright)
+  }
+}
+
+fn put_on_chart(edit frame: Frame, game: Game, column: Int, mark: Str, style: Style) {
+  frame.put(column * (frame.columns - 1) / game.route.finish_column, 0, mark, style)
+}
+
+// `news` takes the place of the hint while it's fresh.
+pub fn below(game: Game, news: Text?) {
+  ui.canvas(height: :fixed(5), (edit frame) => {
+    if news is some(text) {
+      frame.put(1, 0, text, bright)
+    } else {
+      frame.put(1, 0, advice.hint(game), plain)
+    }
+
+    if advice.boarding_window(game) is some(window) {
+      frame.put_row(frame.columns - countdown_width, 0, [countdown(window)])
+    }
+
+    frame.put_row(1, 1, due_and_satchel(game))
+    draw_rack(edit frame, game, top: 2)
+    frame.put(1, 4, "1-0 parcel   Space jump   Arrows run   Enter swap   p pause   q quit", faint)
+  })
+}
+
+fn seconds(ticks: Int) -> Text {
+  "{ticks / ticks_per_second}.{ticks * 10 / ticks_per_second % 10}s"
+}
+
+fn countdown(window: Window) -> Run {
+  match window {
+    :opens_in(ticks) => Run { text: "Boat due in {seconds(ticks)}", style: plain }
+    :closes_in(ticks) => {
+      // Each block is half a second.
+      blocks = min((2 * ticks).ceil_div(ticks_per_second), gauge_width)
+      gauge = "█".repeat(blocks).pad_end(gauge_width, '.')
+      Run {
+        text: "Time left {gauge} {seconds(ticks)}",
+        style: if blocks <= 3 { urgent } else { good },
+      }
+    }
+    :closed => Run { text: "The stern has passed", style: urgent }
+  }
+}
+
+fn name_of(game: Game, house: HouseId) -> Text { game.route.houses[house].name }
+
+fn due_and_satchel(game: Game) -> List<Run> {
+  due = advice.houses_due(game).map(house => name_of(game, house))
+  var runs: List<Run> = [
+    Run { text: "Next: " },
+    Run { text: (if due.is_empty() { "-" } else { due.join(", ") }).pad_end(29), style: bright },
+    Run { text: "Satchel:" },
+  ]
+
+  for index, house in game.mail.carried() {
+    name = name_of(game, house)
+    runs.push(Run { text: " " })
+    runs.push(if index == 0 { Run { text: "[{name}]", style: packed } } else { Run { text: name } })
+  }
+
+  outgoing = game.mail.satchel.count(letter => letter is :outgoing(_))
+  if outgoing > 0 { runs.push(Run { text: " +{outgoing} out", style: good }) }
+  if game.mail.satchel.is_empty() { runs.push(Run { text: " empty", style: faint }) }
+  runs
+}
+
+fn draw_rack(edit frame: Frame, game: Game, top: Int) {
+  for pigeonhole, house in game.route.rack {
+    (mark, style) = if game.mail.is_delivered(house) {
+      (" ✓", faint)
+    } else if game.mail.carried().has(house) {
+      (" *", bright)
+    } else if game.mail.aboard.has(:parcel(house)) {
+      ("", if game.carrier.is_aboard() { plain } else { faint })
+    } else {
+      (" ?", urgent)
+    }
+
+    frame.put_row(
+      1 + pigeonhole % pigeonholes_per_row * pigeonhole_width,
+      top + pigeonhole / pigeonholes_per_row,
+      [
+        Run {
+          text: " {Char(pigeonhole_keys[pigeonhole])} ",
+          style: Style { ..style, reverse: true },
+        },
+        Run { text: " {name_of(game, house)}{mark}", style },
+      ],
+    )
+  }
+}
