@@ -3,7 +3,7 @@ import ./boat { bow_to_stern }
 import ./carrier { landing_from, leap_ticks }
 import ./game { Game, News }
 import ./mail { HouseId }
-import ./route { Pier }
+import ./route { Pier, lane_row }
 
 // Returns the pier that the carrier is on, or else the next one that's to the east.
 fn next_pier(game: Game) -> Pier? {
@@ -40,6 +40,8 @@ pub fn hint(game: Game) -> Text {
   match game.carrier.stance {
     :aboard(astern) => hint_aboard(game, is_at_bow: astern == 0)
     :swimming(_) => "Hold on. The crew is fishing you out."
+    :airborne(velocity, _) if velocity.x > 0 and velocity.y < 0 =>
+      "You'll land running. Watch for dogs."
     else => hint_ashore(game)
   }
 }
@@ -72,6 +74,10 @@ fn hint_ashore(game: Game) -> Text {
     column = game.carrier.at.cell().column
     if house.is_lighthouse and column <= house.reach.right {
       return "→ then ↓ to the lighthouse. Space hops a dog."
+    }
+
+    if column < house.reach.left and game.carrier.at.cell().row > lane_row {
+      return "↑ to the lane, then →. Space hops a dog."
     }
 
     if column < house.reach.left { return "Take the lane → to {house.name}. Space hops a dog." }

@@ -1,6 +1,6 @@
 // How the carrier moves: on deck, in the air, on foot and in the lake.
 import ./boat { Boat, bow_to_stern }
-import ./route { Route }
+import ./route { Route, lane_row }
 import ./space { Cell, Point }
 
 // Speeds are in units per tick. A leap covers three rows or six columns.
@@ -158,13 +158,19 @@ fn Carrier.turn(edit self, route: Route) {
   wanted = @next_turn else return
   if @stance is :running and wanted.is_opposite(@heading) {
     @stance = :standing
-  } else if route.ground_at(wanted.next_to(@at.cell())).is_footing() or @stance is :standing {
+  } else if @stance is :standing or can_turn_at_a_run(route, @at.cell(), wanted) {
     (@heading, @stance) = (wanted, :running)
   } else {
     return
   }
 
   @next_turn = none
+}
+
+// A turn to the side waits for the lane. On a wide path, it would only run into the verge.
+fn can_turn_at_a_run(route: Route, cell: Cell, wanted: Heading) -> Bool {
+  (wanted is :north | :south or cell.row == lane_row)
+    and route.ground_at(wanted.next_to(cell)).is_footing()
 }
 
 fn Carrier.run(edit self, route: Route) {

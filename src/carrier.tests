@@ -91,6 +91,13 @@ test "a turn that's asked for early is taken at the next path" {
   expect trial.wait(24).is_empty() and trial.place() == (lighthouse.column - 1, 7)
 }
 
+test "a turn that's asked for on the way back from the lighthouse waits for the lane" {
+  lighthouse = shore.houses[3].box
+  var trial = on_foot(lighthouse.column - 1, 7, :north)
+  trial.carrier.steer(:east)
+  expect trial.wait(21).is_empty() and trial.place() == (lighthouse.column + 4, 4)
+}
+
 test "a leap into a house is refused" {
   var trial = on_foot(60, 5, :north)
   trial.jump()
