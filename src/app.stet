@@ -44,7 +44,7 @@ pub fn App.obey(edit self, command: Command) {
 pub fn App.tick(edit self) {
   if @screen is not :playing { return }
   @announce(@game.tick())
-  @focus = scene.follow(@focus, @game.carrier.at)
+  @focus = scene.follow(@focus, scene.target_of(@game))
   if @game.is_over() { @screen = :report }
 }
 

@@ -32,6 +32,13 @@ data Paint { glyph: Str, color: u8, background: u8 }
 // The part of the lake that's in view. `corner` is the cell at the frame's top left.
 data View { game: read Game, boat: Boat, corner: Cell }
 
+// The view follows the carrier, but stays low enough to show the stern of a boat that's turning in.
+pub fn target_of(game: Game) -> Point {
+  at = game.carrier.at
+  if not game.carrier.is_aboard() { return at }
+  Point { ..at, y: max(at.y, game.boat().point_astern(bow_to_stern).y) }
+}
+
 // Moves the point that the view follows. It keeps up with any run or jump, and glides back to the
 // boat after a swim.
 pub fn follow(focus: Point, target: Point) -> Point {
@@ -183,7 +190,7 @@ fn View.draw_house(self, edit frame: Frame, id: HouseId) {
   }
 }
 
-pub fn centered(text: Str, width: Size) -> Text {
+fn centered(text: Str, width: Size) -> Text {
   text.pad_start((width + text.char_count()) / 2).pad_end(width)
 }
 
@@ -196,7 +203,19 @@ fn View.draw_lighthouse(self, edit frame: Frame, house: House) {
     @put(edit frame, Cell { column, row: row - stripe }, "▀▀▀", red, white)
   }
 
-  @put(edit frame, Cell { ..house.box, row: row + 1 }, centered(house.name, 11), black, cream)
+  @put(
+    edit frame,
+    Cell { column: house.box.column - 8, row },
+    centered(house.name, 11),
+    black,
+    cream,
+  )
+}
+
+table sleeping_dog(length: Int) -> Str {
+  3    => "U_U"
+  5    => "U-.-U"
+  else => "U-.-U)~"
 }
 
 // A sleeping dog stretches across the whole way, and one that's awake has moved out of it.
@@ -212,11 +231,11 @@ fn View.draw_dog(self, edit frame: Frame, dog: Area) {
       Cell { ..middle, column: dog.left - 6 }
     }
 
-    @put(edit frame, seat, if is_blinking { "\\▄█ woof" } else { "_▄█     " }, cream)
+    @put(edit frame, seat, if is_blinking { "Uo.oU/" } else { "UoOoU_" }, timber, cream)
     return
   }
 
-  @put(edit frame, middle, "~{"▄".repeat(dog.right - dog.left - 1)}█", cream, 52)
+  @put(edit frame, middle, sleeping_dog(dog.right - dog.left + 1), timber, cream)
   snore = Cell {
     column: dog.right + 1,
     row: if dog.top == lane_row { dog.top - 1 } else { dog.top },

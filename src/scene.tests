@@ -8,7 +8,7 @@ fn game_at(ticks: Int, pace: Pace = :weekday) -> Game {
 
 fn picture(game: Game) -> Frame {
   var frame = Frame.new((80, 17))
-  draw(edit frame, game, game.carrier.at)
+  draw(edit frame, game, target_of(game))
   frame
 }
 
@@ -40,7 +40,8 @@ test "the hull is drawn just where a jump would land aboard" {
 }
 
 test "the view follows the boat around a headland" {
-  expect picture(game_at(each(850, 950, 1050))).text().contains("@")
+  text = picture(game_at(each(850, 950, 1050))).text()
+  expect text.contains("@") and text.contains("MAIL")
 }
 
 test "the view catches up with a carrier who's far away" {

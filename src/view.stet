@@ -1,6 +1,6 @@
 // What the screen shows, and what each key does.
 import extra/term_ui as ui
-import extra/tui { Key, Style }
+import extra/tui { Frame, Key, Style }
 import ./advice
 import ./app { App }
 import ./boat { Pace }
@@ -21,6 +21,13 @@ const commands: List<(Key, Command)> = [
   (:down, :steer(:south)),
   (:left, :steer(:west)),
   (:right, :steer(:east)),
+]
+
+const banner: [Str] = [
+  "   THE                                                             ",
+  "   █▄ ▄█ ▄▀▄ █ █     █▀▄ ▄▀▄ ▄▀▄ ▀█▀     █ █ █ █▄ ▄█ █▀▄ █▀▀ █▀▄   ",
+  "   █ ▀ █ █▀█ █ █     █▀▄ █ █ █▀█  █    ▄ █ █ █ █ ▀ █ █▀  █▀  █▀▄   ",
+  "   ▀   ▀ ▀ ▀ ▀ ▀▀▀   ▀▀   ▀  ▀ ▀  ▀     ▀  ▀▀▀ ▀   ▀ ▀   ▀▀▀ ▀ ▀   ",
 ]
 
 const heading_style = Style { color: :yellow, bold: true }
@@ -59,8 +66,19 @@ fn lake_with_panels(app: App) {
   panels.below(app.game, app.fresh_news())
 }
 
+fn draw_banner(edit frame: Frame) {
+  style = Style { color: :numbered(231), background: :numbered(19) }
+  for row, line in banner {
+    frame.put((frame.columns - line.char_count()) / 2, 1 + row, line, style)
+  }
+}
+
 fn title(edit app: App) {
-  lake(app)
+  ui.canvas((edit frame) => {
+    scene.draw(edit frame, app.game, app.focus)
+    draw_banner(edit frame)
+  })
+
   ui.column(padding: (2, 0), () => {
     ui.label("THE MAIL BOAT JUMPER   Route {app.game.route.number}", style: heading_style)
     ui.label("The boat never stops, so you'll have to jump. You keep its speed in the air.")
