@@ -5,10 +5,17 @@ import ./game { Game, News }
 import ./mail { HouseId }
 import ./route { Pier, lane_row }
 
-// Returns the pier that the carrier is on, or else the next one that's to the east.
+// Returns the pier that the carrier is on, or else the next one to the east. From the boat, that's
+// the next one that can be reached and hasn't had its parcel.
 fn next_pier(game: Game) -> Pier? {
-  from = if game.carrier.is_aboard() { landing_from(game.boat()) } else { game.carrier.at }
-  game.route.piers.first_where(pier => pier.area.right >= from.cell().column)
+  if not game.carrier.is_aboard() {
+    return game.route.piers.first_where(pier => pier.area.right >= game.carrier.at.cell().column)
+  }
+
+  landing = landing_from(game.boat()).cell()
+  game.route.piers.first_where(
+    pier => pier.area.right >= landing.column and not game.mail.is_delivered(pier.house)
+  )
 }
 
 // Returns the houses that still want their parcels, on this trip ashore or the next one.
@@ -16,7 +23,7 @@ pub fn houses_due(game: Game) -> List<HouseId> {
   pier = next_pier(game) else return []
   var due = List<HouseId>()
   for id, house in game.route.houses {
-    is_passed = game.carrier.is_aboard() and house.box.column < pier.area.left
+    is_passed = game.carrier.is_aboard() and id < pier.house
     if house.stop == pier.stop and not is_passed and not game.mail.is_delivered(id) { due.push(id) }
   }
 
@@ -82,6 +89,12 @@ fn hint_ashore(game: Game) -> Text {
 
     if column < house.reach.left { return "Take the lane → to {house.name}. Space hops a dog." }
     if column <= house.reach.right { return "↑ to the box. Space hops a dog." }
+  }
+
+  if next_pier(game) is some(pier)
+      and game.carrier.at.cell().column < pier.area.left
+      and game.carrier.is_on_foot() {
+    return "Take the lane → and meet the boat past the headland."
   }
 
   match boarding_window(game) {

@@ -53,3 +53,11 @@ test "the verdict tells a perfect run from a late one and from an abandoned one"
   expect verdict(play(:weekday, Pilot { hesitation: 5000 }, _ => {}))
     == "The boat came home without you."
 }
+
+test "someone who boards early at the prow is told of the next house straight away" {
+  _ = play(each(Pace.all), Pilot {}, game => {
+    if game.carrier.is_aboard() {
+      expect houses_due(game).is_empty() == game.mail.is_delivered(9)
+    }
+  })
+}

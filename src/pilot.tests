@@ -2,7 +2,7 @@
 import ./carrier { Heading, landing_from }
 import ./game { Command, Game }
 import ./mail { HouseId }
-import ./route { Pier, lane_row, pier_end_row }
+import ./route { lane_row, pier_end_row }
 import ./space { Cell }
 
 pub data Pilot {
@@ -11,12 +11,6 @@ pub data Pilot {
   // How many ticks to dither at each box.
   hesitation: Int = 0,
   waited: Int = 0,
-}
-
-fn pier_of(game: Game, house: HouseId) -> Pier? {
-  game.route.piers.first_where(
-    pier => pier.area.left <= game.route.houses[house].box.column <= pier.area.right
-  )
 }
 
 fn house_ahead(game: Game) -> HouseId? {
@@ -36,7 +30,7 @@ fn Pilot.on_deck(self, game: Game) -> Command? {
     if is_due and (@stays_ashore or house == next) { return :pick(hole) }
   }
 
-  pier = try pier_of(game, next)
+  pier = try game.route.piers.first_where(each => each.house == next)
   if landing_from(game.boat()).cell().column == pier.area.left + 1 { :jump } else { none }
 }
 

@@ -39,7 +39,7 @@ pub fn Ground.is_footing(self) -> Bool { self is :lane | :planks | :wet_planks }
 pub data House { name: Text, box: Cell, reach: Area, stop: Int, is_lighthouse: Bool = false }
 
 // The last rows of a wet pier are slippery.
-pub data Pier { area: Area, stop: Int, is_wet: Bool }
+pub data Pier { area: Area, house: HouseId, stop: Int, is_wet: Bool }
 
 pub data Route {
   number: RouteNumber,
@@ -105,7 +105,7 @@ fn Route.add_pier(edit self, column: Int, stop: Int, plan: PierPlan, edit rng: r
   @houses.push(House { name: @unused_name(edit rng), box, reach, stop })
   @lanes.push(Area.around(column, plan.width, lane_row, lane_row))
   area = Area.around(column, plan.width, beach_row, pier_end_row)
-  @piers.push(Pier { area, stop, is_wet: plan.is_wet })
+  @piers.push(Pier { area, house: @houses.size - 1, stop, is_wet: plan.is_wet })
   if plan.has_dog {
     row = 7 + rng.below(2)
     @dogs.push(Area { ..area, top: row, bottom: row })
