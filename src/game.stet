@@ -74,6 +74,15 @@ pub fn Game.obey(edit self, command: Command) -> News? {
   claim command is :swap or @mail.posted == old @mail.posted
   claim (old @carrier).is_aboard() or @mail.aboard == old @mail.aboard
 
+  // A point is earned only at the parcel's own box, with that parcel in the satchel.
+  claim every house: HouseId {
+    if @mail.is_delivered(house) != (old @mail).is_delivered(house) {
+      @mail.is_delivered(house)
+        and (old self).box_in_reach() == some(house)
+        and (old @mail.satchel).has(:parcel(house))
+    }
+  }
+
   match command {
     :pick(pigeonhole) => return @pick(@route.rack[pigeonhole])
     :steer(heading) => @carrier.steer(heading)
@@ -114,6 +123,12 @@ pub fn Game.tick(edit self) -> News? {
       } else {
         @carrier.is_aboard() == @boat().covers(@carrier.at)
       }
+  }
+
+  // Nobody who comes down on the deck or on a pier gets wet, and nobody walks on water.
+  claim if old @carrier.stance is :airborne(_, ticks_left) and ticks_left <= 1 {
+    (@carrier.stance is :swimming(_))
+      == not (@boat().covers(@carrier.at) or @route.ground_at(@carrier.at.cell()).is_footing())
   }
 
   // Every swim ends aboard and is counted then, and nothing else is counted.
