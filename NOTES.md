@@ -12,3 +12,15 @@
 5. A letter earns a point only in the box that it's addressed to, and only one.
 6. Each time I'm fished out is counted once, and nothing else is.
 7. Every route can be finished with all of its mail and without a swim.
+
+## Other rules
+- A pause stops the whole game, boat included. A window smaller than 80 by 24 pauses it too.
+- The satchel can be packed with three parcels. The first one packed is in hand.
+- Coming aboard empties the satchel, and undelivered parcels go back to their pigeonholes.
+- A swap takes out whatever isn't addressed to that box, so a parcel in the wrong box can be fetched back. A box that has its own parcel takes no other.
+- Only the bow can be jumped from. The carrier walks there unprompted after coming aboard.
+- The carrier lands running. A turn that's asked for early waits until there's a way to take it, and a sideways turn at a run waits for the lane.
+- A dry edge stops a run. A leap into a bush or a wall is refused, and one into the lake isn't.
+- A dog that's tripped over costs 0.8 seconds, and then stays out of the way.
+- A swim takes 2.5 seconds however far off the boat is, and ends at the stern.
+- The route ends at the post office, once any jump or swim that's under way is over. Nothing is saved.
