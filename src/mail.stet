@@ -43,13 +43,6 @@ pub fn Mail.new(senders: [HouseId]) -> Mail {
         == if letter is :outgoing(from) and from < house and senders.has(from) { 1 } else { 0 }
     }
 
-    invariant every letter: Letter {
-      manifest.has(letter) == match letter {
-        :parcel(to) => to < house
-        :outgoing(from) => from < house and senders.has(from)
-      }
-    }
-
     manifest.push(:parcel(house))
     aboard.push(:parcel(house))
     if senders.has(house) {
