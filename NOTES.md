@@ -1,9 +1,5 @@
 # Notes
 
-## Open questions
-- SPEC.md doesn't say whether outgoing mail scores. Here only deliveries are points. Outgoing mail is a count of its own, and a letter counts once it's aboard.
-- SPEC.md doesn't say what becomes of a carrier who misses the boat and stays dry. Here they can jump in and be fished out, or stay ashore, and then the route ends without them and without what's in their satchel.
-
 ## Rules that must always hold
 1. The boat never stops or waits for me, whatever I press.
 2. When I jump from the boat, I keep its speed until I come down.
@@ -14,6 +10,8 @@
 7. Every route can be finished with all of its mail and without a swim.
 
 ## Other rules
+- Only deliveries are points. Outgoing mail is a count of its own, and a letter counts once it's aboard.
+- A carrier who misses the boat and stays ashore is left behind, with what's in the satchel, and isn't counted as fished out.
 - A pause stops the whole game, boat included. A window smaller than 80 by 24 pauses it too.
 - The satchel can be packed with three parcels. The first one packed is in hand.
 - Coming aboard empties the satchel, and undelivered parcels go back to their pigeonholes.
