@@ -128,6 +128,14 @@ pub fn Mail.swap(edit self, box: HouseId) -> Letter? {
     @is_delivered(box)
   }
 
+  // A parcel in the wrong box comes back with one swap, and costs no other.
+  claim every stray: HouseId {
+    if stray != box and (old @posted).has(Posted { letter: :parcel(stray), box }) {
+      @satchel.has(:parcel(stray))
+        and every letter in old @satchel { letter == :parcel(box) or @satchel.has(letter) }
+    }
+  }
+
   in_hand = if @is_delivered(box) { none } else { @satchel.find_where(each => each is :parcel(_)) }
   while @posted.find_where(each => each.box == box and each.letter != :parcel(box)) is some(at) {
     @satchel.push(@posted.remove(at).letter)
