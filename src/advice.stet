@@ -126,6 +126,7 @@ pub fn describe(news: News, game: Game) -> Text? {
     :satchel_full => "The satchel is full. Press a number again to unpack."
     :delivered(house) => "Delivered to {game.route.houses[house].name}!"
     :misdelivered(house) => "That isn't {game.route.houses[house].name}'s! Enter takes it back."
+    :taken_back(whose) => "Took back {game.route.houses[whose].name}'s parcel."
     :nothing_delivered => "Nothing delivered."
   }
 }

@@ -16,6 +16,7 @@ pub type News =
   | satchel_full
   | delivered(HouseId)
   | misdelivered(HouseId)
+  | taken_back(whose: HouseId)
   | nothing_delivered
 
 pub type Game {
@@ -105,8 +106,12 @@ fn Game.pick(edit self, house: HouseId) -> News? {
 
 fn Game.swap(edit self, box: HouseId) -> News {
   @carrier.start_swap()
-  left = @mail.swap(box) else return :nothing_delivered
-  if left == :parcel(box) { :delivered(box) } else { :misdelivered(box) }
+  stray = @mail.stray_in(box)
+  if @mail.swap(box) is some(left) {
+    return if left == :parcel(box) { :delivered(box) } else { :misdelivered(box) }
+  }
+
+  if stray is some(whose) { :taken_back(whose) } else { :nothing_delivered }
 }
 
 pub fn Game.tick(edit self) -> News? {

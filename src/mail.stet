@@ -62,6 +62,13 @@ pub fn Mail.has_outgoing(self, house: HouseId) -> Bool {
   @posted.has(Posted { letter: :outgoing(house), box: house })
 }
 
+// Returns whose parcel was left in this box by mistake.
+pub fn Mail.stray_in(self, box: HouseId) -> HouseId? {
+  stray =
+    try @posted.first_where(each => each.box == box and each.letter is :parcel(to) and to != box)
+  if stray.letter is :parcel(to) { to } else { none }
+}
+
 // The score.
 pub fn Mail.delivered(self) -> Int {
   claim result == @posted.count(each => each.letter is :parcel(to) and to == each.box)
@@ -106,8 +113,8 @@ pub fn Mail.take_in_hand(edit self, house: HouseId) {
 }
 
 // Takes out whatever isn't addressed to this box, and leaves the parcel that was in hand. A box
-// that has its own parcel takes no other, so swapping twice can't spoil a delivery. Returns what
-// was left.
+// that has its own parcel takes no other, so swapping twice can't spoil a delivery. A box that
+// gives a parcel back takes only its own. Returns what was left.
 pub fn Mail.swap(edit self, box: HouseId) -> Letter? {
   claim @manifest == old @manifest and @aboard == old @aboard
 
@@ -136,12 +143,21 @@ pub fn Mail.swap(edit self, box: HouseId) -> Letter? {
     }
   }
 
-  in_hand = if @is_delivered(box) { none } else { @satchel.find_where(each => each is :parcel(_)) }
+  in_hand = @satchel.find_where(each => each is :parcel(_))
+  takes_only_its_own = @is_delivered(box) or @stray_in(box) is not none
   while @posted.find_where(each => each.box == box and each.letter != :parcel(box)) is some(at) {
+    invariant every letter: Letter {
+      if (old @posted).has(Posted { letter, box }) {
+        @posted.has(Posted { letter, box }) or @satchel.has(letter)
+      }
+    }
+
     @satchel.push(@posted.remove(at).letter)
   }
 
-  letter = @satchel.remove(try in_hand)
+  at = try in_hand
+  if takes_only_its_own and @satchel[at] != :parcel(box) { return none }
+  letter = @satchel.remove(at)
   @posted.push(Posted { letter, box })
   letter
 }

@@ -44,3 +44,10 @@ test "only a parcel in the satchel can be taken in hand" {
   mail.take_in_hand(0)
   expect mail.carried() == [7, 5, 6]
 }
+
+test "a parcel comes back even to a full satchel" {
+  var mail = packed([4])
+  _ = mail.swap(3)
+  for house in [5, 6, 7] { expect mail.pack_or_unpack(house) }
+  expect mail.swap(3) is none and mail.carried() == [5, 6, 7, 4]
+}
