@@ -1,9 +1,9 @@
 // Tests that play route 1's first headland, and read the line under the lake as a new player does.
 import ./advice
 import ./app { App }
-import ./carrier { landing_from }
+import ./carrier { Heading, landing_from }
 import ./mail { HouseId, Letter }
-import ./route { beach_row }
+import ./route { beach_row, lane_row }
 
 // Their keys are 2, 0 and 4. Ito has the lighthouse.
 const baxter = 2
@@ -20,8 +20,22 @@ fn App.enter(edit self) {
   while not @game.carrier.is_on_foot() { @tick() }
 }
 
-fn App.run_to_row(edit self, row: Int) {
+fn App.let_news_fade(edit self) {
+  while @fresh_news() is not none { @tick() }
+}
+
+fn App.run_to_row(edit self, heading: Heading, row: Int) {
+  @obey(:steer(heading))
   while @game.carrier.at.cell().row != row { @tick() }
+}
+
+// Runs east by the lane, whatever the hint says.
+fn App.run_to_box(edit self, box: HouseId) {
+  reach = @game.route.houses[box].reach
+  @run_to_row(:north, lane_row)
+  @obey(:steer(:east))
+  while @game.carrier.at.cell().column < reach.left { @tick() }
+  if reach.top > lane_row { @run_to_row(:south, reach.top) }
 }
 
 fn App.contents(self, box: HouseId) -> List<Letter> {
@@ -45,7 +59,7 @@ fn on_baxters_pier(keys: [Int]) -> App {
 // Goes on to the top plank, which is the first place that the box is in reach.
 fn at_baxters_box(keys: [Int]) -> App {
   var app = on_baxters_pier(keys)
-  app.run_to_row(beach_row)
+  app.run_to_row(:north, beach_row)
   app
 }
 
@@ -54,6 +68,8 @@ test "a parcel that's taken back costs no other, and the message says whose it i
   app.enter()
   expect app.contents(baxter) == [Letter.parcel(ito)]
   expect app.line() == "That isn't Baxter's! Enter takes it back."
+  app.let_news_fade()
+  expect app.line() == "Enter takes back Ito's parcel."
   app.enter()
   expect app.contents(baxter).is_empty() and app.game.mail.carried() == [wrigley, ito]
   expect app.line() == "Took back Ito's parcel."
@@ -62,6 +78,8 @@ test "a parcel that's taken back costs no other, and the message says whose it i
 test "an empty hand takes a parcel back too" {
   var app = at_baxters_box([0])
   app.enter()
+  app.let_news_fade()
+  expect app.line() == "Enter takes back Ito's parcel."
   app.enter()
   expect app.contents(baxter).is_empty() and app.game.mail.carried() == [ito]
   expect app.line() == "Took back Ito's parcel."
@@ -69,6 +87,7 @@ test "an empty hand takes a parcel back too" {
 
 test "after packing in the wrong order, a misdelivery can be undone and put right" {
   var app = at_baxters_box([4, 0, 2])
+  expect app.line() == "Press 2 to take Baxter's parcel in hand."
   app.enter()
   expect app.contents(baxter) == [Letter.parcel(wrigley)] and app.game.mail.delivered() == 0
   app.enter()
@@ -85,4 +104,23 @@ test "with the right parcel in hand, one swap takes the wrong one back and deliv
   app.enter()
   expect app.contents(baxter) == [Letter.parcel(baxter)] and app.game.mail.carried() == [ito]
   expect app.game.mail.delivered() == 1 and app.line() == "Delivered to Baxter!"
+}
+
+test "past the lighthouse, the hint names the key for the parcel that's behind Ito's" {
+  var app = at_baxters_box([2, 0, 4])
+  app.enter()
+  app.run_to_box(wrigley)
+  app.let_news_fade()
+  expect app.line() == "Press 4 to take Wrigley's parcel in hand."
+  app.press(4)
+  expect app.line() == "Enter swaps the mail."
+  app.enter()
+  expect app.game.mail.is_delivered(wrigley) and app.game.mail.carried() == [ito]
+}
+
+test "at a box whose parcel wasn't packed, the hint gives the way onward" {
+  var app = at_baxters_box([0, 4])
+  app.run_to_box(baxter)
+  expect app.game.box_in_reach() == some(baxter)
+  expect app.line() == "→ then ↓ to the lighthouse. Space hops a dog."
 }
