@@ -25,8 +25,10 @@ fn App.let_news_fade(edit self) {
 }
 
 fn App.run_to_row(edit self, heading: Heading, row: Int) {
-  @obey(:steer(heading))
-  while @game.carrier.at.cell().row != row { @tick() }
+  while @game.carrier.at.cell().row != row {
+    @obey(:steer(heading))
+    @tick()
+  }
 }
 
 // Runs east by the lane, whatever the hint says.
@@ -123,4 +125,51 @@ test "at a box whose parcel wasn't packed, the hint gives the way onward" {
   app.run_to_box(baxter)
   expect app.game.box_in_reach() == some(baxter)
   expect app.line() == "→ then ↓ to the lighthouse. Space hops a dog."
+}
+
+// Tries every way of pressing Enter and the parcels' keys, up to `presses` of them in a row. What's
+// on the line is checked before each, both while the news is fresh and once it has faded.
+fn check_offers(app: App, box: HouseId, presses: Int) {
+  mail = app.game.mail
+  hint = advice.hint(app.game)
+  var swapped = app
+  swapped.enter()
+
+  // An offer of Enter leaves no wrong parcel, and always does some good.
+  if app.line().contains("Enter") or hint.contains("Enter") {
+    expect swapped.contents(box).all(letter => letter == :parcel(box))
+    expect swapped.contents(box) != app.contents(box)
+  }
+
+  // The hint doesn't send the player away from a delivery, or from a parcel that's gone astray.
+  if mail.carried().has(box) {
+    var ready = app
+    if hint.bytes.first_where(byte => byte.is_digit()) is some(key) { ready.press(key - '0') }
+    expect advice.hint(ready.game).contains("Enter")
+    ready.enter()
+    expect ready.game.mail.is_delivered(box)
+  } else {
+    expect hint.contains("Enter")
+      == app.contents(box).any(letter => letter is :parcel(to) and to != box)
+  }
+
+  expect hint.char_count() <= 52
+  if presses == 0 { return }
+  check_offers(swapped, box, presses - 1)
+  for key in [2, 0, 4] {
+    var pressed = app
+    pressed.press(key)
+    if pressed.game.mail != mail { check_offers(pressed, box, presses - 1) }
+  }
+}
+
+test "whatever is packed or in the box, Enter is offered only when it's safe" {
+  // Key 5's parcel isn't due at this headland. A key that's pressed twice unpacks its parcel.
+  var keys = List<Int>()
+  for _ in 0..each(0..=3) { keys.push(each(2, 0, 4, 5)) }
+  var app = on_baxters_pier(keys)
+  for box in [baxter, ito, wrigley] {
+    app.run_to_box(box)
+    check_offers(app, box, presses: 3)
+  }
 }
