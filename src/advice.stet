@@ -2,8 +2,11 @@
 import ./boat { bow_to_stern }
 import ./carrier { landing_from, leap_ticks }
 import ./game { Game, News }
-import ./mail { HouseId }
+import ./mail { HouseId, Mail }
 import ./route { Pier, lane_row }
+
+// The keys for the rack's pigeonholes, in the order that they're on a keyboard.
+pub const pigeonhole_keys = "1234567890"
 
 // Returns the pier that the carrier is on, or else the next one to the east. From the boat, that's
 // the next one that can be reached and hasn't had its parcel.
@@ -68,12 +71,39 @@ fn hint_aboard(game: Game, is_at_bow: Bool) -> Text {
   "Space jumps. Go early: you keep the boat's speed."
 }
 
-fn hint_ashore(game: Game) -> Text {
-  if game.box_in_reach() is some(box)
-      and not game.mail.is_delivered(box)
-      and not game.mail.carried().is_empty() {
-    return "Enter swaps the mail."
+type Errand = deliver | take_in_hand | take_back(whose: HouseId)
+
+// Returns what to do next at this box, or none if it's time to move on.
+fn errand_at(box: HouseId, mail: Mail) -> Errand? {
+  if mail.carried().first() == some(box) { return :deliver }
+  if mail.carried().has(box) { return :take_in_hand }
+  :take_back(try mail.stray_in(box))
+}
+
+// Only the prover uses this. After a swap that's advised, the box holds nobody else's mail.
+pub fn advised_swap_is_safe(box: HouseId, take mail: Mail) -> Bool {
+  claim result
+
+  if errand_at(box, mail) is none | some(:take_in_hand) { return true }
+  _ = mail.swap(box)
+  mail.posted.all(each => each.box != box or each.letter == :parcel(box))
+}
+
+fn hint_at_box(game: Game) -> Text? {
+  box = try game.box_in_reach()
+  match try errand_at(box, game.mail) {
+    :deliver => "Enter swaps the mail."
+    :take_in_hand => {
+      pigeonhole = game.route.rack.find(box) else panic("every house has a pigeonhole")
+      key = Char(pigeonhole_keys[pigeonhole])
+      "Press {key} to take {game.route.houses[box].name}'s parcel in hand."
+    }
+    :take_back(whose) => "Enter takes back {game.route.houses[whose].name}'s parcel."
   }
+}
+
+fn hint_ashore(game: Game) -> Text {
+  if hint_at_box(game) is some(text) { return text }
 
   carried = game.mail.carried()
   if houses_due(game).first_where(house => carried.has(house)) is some(id) {

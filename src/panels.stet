@@ -1,13 +1,10 @@
 // The rows above and below the lake: the tally, the chart, the hint, the satchel and the rack.
 import extra/term_ui as ui
 import extra/tui { Frame, Run, Style }
-import ./advice { Window }
+import ./advice { Window, pigeonhole_keys }
 import ./game { Game }
 import ./mail { HouseId, house_count }
 import ./space { ticks_per_second }
-
-// The keys for the rack's pigeonholes, in the order that they're on a keyboard.
-pub const pigeonhole_keys = "1234567890"
 
 const pigeonholes_per_row = 5
 const pigeonhole_width = 16

@@ -1,11 +1,11 @@
 // What the screen shows, and what each key does.
 import extra/term_ui as ui
 import extra/tui { Frame, Key, Style }
-import ./advice
+import ./advice { pigeonhole_keys }
 import ./app { App }
 import ./boat { Pace }
 import ./game { Command }
-import ./panels { pigeonhole_keys }
+import ./panels
 import ./route { RouteNumber }
 import ./scene
 import ./space { ticks_per_second }
