@@ -2,8 +2,9 @@
 import ./advice
 import ./app { App }
 import ./carrier { Heading, landing_from }
+import ./game { Game }
 import ./mail { HouseId, Letter }
-import ./route { beach_row, lane_row }
+import ./route { beach_row, lane_row, pier_end_row }
 
 // Their keys are 2, 0 and 4. Ito has the lighthouse.
 const baxter = 2
@@ -38,6 +39,46 @@ fn App.run_to_box(edit self, box: HouseId) {
   @obey(:steer(:east))
   while @game.carrier.at.cell().column < reach.left { @tick() }
   if reach.top > lane_row { @run_to_row(:south, reach.top) }
+}
+
+fn first_arrow(hint: Str) -> Heading? {
+  for char in hint.chars {
+    match char {
+      '↑' => return :north
+      '↓' => return :south
+      '←' => return :west
+      '→' => return :east
+      else => {}
+    }
+  }
+
+  none
+}
+
+// Does what the line says for one tick, and nothing more. It doesn't even hop the dogs.
+fn App.follow(edit self) {
+  line = @line()
+  is_at_end = @game.carrier.at.cell().row == pier_end_row and @game.carrier.heading is :south
+  if line.contains("Enter") {
+    @obey(:swap)
+  } else if line.bytes.first_where(byte => byte.is_digit()) is some(key) {
+    @press(key - '0')
+  } else if line.contains("Space") and not line.contains("dog") and is_at_end {
+    @obey(:jump)
+  } else if first_arrow(line) is some(heading) {
+    @obey(:steer(heading))
+  }
+
+  @tick()
+}
+
+// Gives up after 40 seconds, which is longer than the boat takes to round a headland.
+fn App.follow_until(edit self, is_done: fn(Game) -> Bool) {
+  for _ in 0..800 {
+    if not is_done(@game) { @follow() }
+  }
+
+  expect is_done(@game)
 }
 
 fn App.contents(self, box: HouseId) -> List<Letter> {
@@ -125,6 +166,61 @@ test "at a box whose parcel wasn't packed, the hint gives the way onward" {
   app.run_to_box(baxter)
   expect app.game.box_in_reach() == some(baxter)
   expect app.line() == "→ then ↓ to the lighthouse. Space hops a dog."
+}
+
+test "from the top plank, the hints lead up to the lane and on to the lighthouse" {
+  var app = at_baxters_box([2, 0, 4])
+  app.enter()
+  app.let_news_fade()
+  expect app.game.carrier.at.cell().row == lane_row + 1 and first_arrow(app.line()) == :north
+  app.follow_until(game => game.carrier.at.cell().row == lane_row)
+  expect first_arrow(app.line()) == :east
+  app.follow_until(game => game.box_in_reach() == some(ito))
+}
+
+test "with nothing for Baxter, the way is up all of the pier and then along the lane" {
+  var app = on_baxters_pier([0, 4])
+  while app.game.carrier.at.cell().row > lane_row {
+    expect first_arrow(app.line()) == :north and not app.line().contains("Enter")
+    app.tick()
+  }
+
+  expect first_arrow(app.line()) == :east
+}
+
+test "from the lighthouse with no parcel left, the hints lead back to the boat" {
+  var app = at_baxters_box([2, 0])
+  app.enter()
+  app.run_to_box(ito)
+  app.enter()
+  app.let_news_fade()
+  expect app.game.mail.delivered() == 2 and first_arrow(app.line()) == :north
+  app.follow_until(game => game.box_in_reach() == some(wrigley))
+  app.follow_until(game => game.carrier.is_aboard())
+  expect app.game.times_fished_out == 0
+}
+
+test "with Baxter's parcel forgotten in the satchel, the hints still lead to the other two" {
+  var app = at_baxters_box([2, 0, 4])
+  app.run_to_box(ito)
+  app.run_to_row(:north, beach_row)
+  expect first_arrow(app.line()) == :south
+  app.follow_until(game => game.carrier.is_aboard())
+  expect app.game.mail.is_delivered(ito) and app.game.mail.is_delivered(wrigley)
+}
+
+test "on the lane, a hop or a trip doesn't change the way" {
+  var app = at_baxters_box([])
+  app.run_to_box(ito)
+  app.follow_until(game => game.carrier.at.cell().column > game.route.houses[ito].reach.right)
+  app.obey(:jump)
+  dogs_woken = app.game.woken_dogs.size
+  while app.game.carrier.at.cell().column < app.game.route.houses[wrigley].reach.left {
+    expect first_arrow(advice.hint(app.game)) == :east
+    app.tick()
+  }
+
+  expect app.game.woken_dogs.size == dogs_woken + 1
 }
 
 // Tries every way of pressing Enter and the parcels' keys, up to `presses` of them in a row. What's
