@@ -1,10 +1,13 @@
-// Tests that play route 1's first headland, and read the line under the lake as a new player does.
+// Tests that read the line under the lake as a new player does, mostly at route 1's first headland.
 import ./advice
 import ./app { App }
+import ./boat { Pace }
 import ./carrier { Heading, landing_from }
-import ./game { Game }
+import ./game { Command, Game }
 import ./mail { HouseId, Letter }
-import ./route { beach_row, lane_row, pier_end_row }
+import ./pilot { Pilot }
+import ./route { RouteNumber, beach_row, lane_row, pier_end_row }
+import ./space { Cell }
 
 // Their keys are 2, 0 and 4. Ito has the lighthouse.
 const baxter = 2
@@ -267,5 +270,120 @@ test "whatever is packed or in the box, Enter is offered only when it's safe" {
   for box in [baxter, ito, wrigley] {
     app.run_to_box(box)
     check_offers(app, box, presses: 3)
+  }
+}
+
+fn App.cell(self) -> Cell { @game.carrier.at.cell() }
+
+// Pressing the hint's first arrow has to take the carrier one cell that way, and keep them dry.
+fn check_first_arrow(take app: App) {
+  hint = advice.hint(app.game)
+  expect hint.char_count() <= 52
+  arrow = first_arrow(hint) else return
+  if not app.game.carrier.is_on_foot() { return }
+
+  // Someone who has just landed on wet planks is carried off them before any arrow counts.
+  while app.game.route.ground_at(app.cell()) is :wet_planks and app.game.carrier.heading is :north {
+    app.tick()
+  }
+
+  from = app.cell()
+  was_facing = app.game.carrier.heading
+  for _ in 0..8 {
+    if app.cell() == from {
+      app.obey(:steer(arrow))
+      app.tick()
+    }
+  }
+
+  next = Cell { column: from.column + arrow.columns, row: from.row + arrow.rows }
+  if arrow is :south and was_facing is not :south and app.game.route.ground_at(next) is :water {
+    // At the end of a pier, it's enough to turn and face the boat.
+    expect app.cell() == from and app.game.carrier.heading is :south
+  } else {
+    expect app.cell() == next
+  }
+
+  expect app.game.route.ground_at(app.cell()).is_footing()
+}
+
+// Checks this spot at a run, at a standstill, and after setting off in each other direction.
+fn check_spot(app: App) {
+  check_first_arrow(app)
+  var stopped = app
+  stopped.obey(:steer(if app.game.carrier.heading is :south { :north } else { :west }))
+  stopped.tick()
+  check_first_arrow(stopped)
+  for heading in [Heading.north, :west, :east] {
+    var turned = stopped
+    turned.obey(:steer(heading))
+    turned.tick()
+    check_first_arrow(turned)
+  }
+}
+
+test "from every spot on a headland, the hint's first arrow gets the carrier moving" {
+  var app = at_baxters_box([2, 0, 4].filter(_ => each(true, false)))
+  app.run_to_row(:north, lane_row)
+  app.obey(:steer(:west))
+
+  // These make the carrier early, in time and late for the boat at the far pier.
+  for _ in 0..each(8, 270, 500) { app.tick() }
+  houses = copy app.game.route.houses
+  for column in houses[baxter].reach.left..=houses[wrigley].reach.right {
+    while app.cell().column < column or not app.game.carrier.is_on_foot() {
+      app.obey(:steer(:east))
+      app.tick()
+    }
+
+    expect app.cell() == Cell { column, row: lane_row }
+    check_spot(app)
+    var down = copy app, row = lane_row + 1
+    while app.game.route.ground_at(Cell { column, row }).is_footing() {
+      down.run_to_row(:south, row)
+      while not down.game.carrier.is_on_foot() { down.tick() }
+      check_spot(down)
+      row += 1
+    }
+  }
+}
+
+// The hints have to get the carrier aboard, or else say that the boat has been missed. Short of a
+// swim, they have to deliver every parcel whose house is here or further along the lane.
+fn check_way_back(take app: App) {
+  app.let_news_fade()
+  before = copy app.game
+  if not before.carrier.is_on_foot() { return }
+  app.follow_until(
+    game => game.carrier.is_aboard() or game.is_over() or advice.hint(game).starts_with("Missed")
+  )
+
+  if app.game.times_fished_out > before.times_fished_out or app.game.is_over() { return }
+  for id in advice.houses_due(before) {
+    is_ahead = before.route.houses[id].reach.right >= before.carrier.at.cell().column
+    if is_ahead and before.mail.carried().has(id) { expect app.game.mail.is_delivered(id) }
+  }
+}
+
+test "on any route, and after any stray keys, following the hints never leaves me stuck" (
+  number: RouteNumber,
+  pace: Pace,
+  strays: List<(u8, Command)>,
+) {
+  var app = App.new(number), pilot = Pilot {}
+  app.cast_off(pace)
+  for (delay, stray) in strays {
+    var ticks_ashore = 0
+    while ticks_ashore <= delay and not app.game.is_over() {
+      if pilot.command(app.game) is some(command) { app.obey(command) }
+      app.tick()
+      if not app.game.carrier.is_aboard() { ticks_ashore += 1 }
+    }
+
+    if app.game.is_over() { return }
+    app.obey(stray)
+    app.tick()
+    check_first_arrow(app)
+    check_way_back(app)
   }
 }
