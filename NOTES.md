@@ -10,6 +10,7 @@
 7. Every route can be finished with all of its mail and without a swim.
 8. A parcel that I left in the wrong box comes back with one swap, and costs me no other.
 9. Pressing Enter when the game offers it never puts a parcel in the wrong box.
+10. Following the hint's arrows never leaves me stuck.
 
 ## Other rules
 - Only deliveries are points. Outgoing mail is a count of its own, and a letter counts once it's aboard.
@@ -20,6 +21,8 @@
 - A swap takes out whatever isn't addressed to that box. A box with no parcel in it takes the one in hand, right or wrong, and a box that has its own takes no other.
 - A swap that takes a wrong parcel back leaves the one in hand only if it's addressed to that box. Otherwise that stays in hand, and the message says whose was taken back. The parcel that's taken back goes last in the satchel, even if there are three there already.
 - At a box, the hint offers Enter if its parcel is in hand, and names that parcel's key if it's elsewhere in the satchel. Failing that, it offers Enter to take back someone else's parcel, or gives the way onward.
+- On foot, a hint's first arrow gets the carrier on their way from that spot. Off the lane, when the way is by the lane, that's ↑. Someone who faces the boat at a pier's end is told only to leap, and someone sliding down wet planks is never told to turn back.
+- The hints lead to the next house whose parcel is in the satchel, and never back to one that's been passed.
 - Only the bow can be jumped from. The carrier walks there unprompted after coming aboard.
 - The carrier lands running. A turn that's asked for early waits until there's a way to take it, and a sideways turn at a run waits for the lane.
 - A dry edge stops a run. A leap into a bush or a wall is refused, and one into the lake isn't.

@@ -3,7 +3,7 @@ import ./boat { bow_to_stern }
 import ./carrier { landing_from, leap_ticks }
 import ./game { Game, News }
 import ./mail { HouseId, Mail }
-import ./route { Pier, lane_row }
+import ./route { House, Pier, lane_row, pier_end_row }
 
 // The keys for the rack's pigeonholes, in the order that they're on a keyboard.
 pub const pigeonhole_keys = "1234567890"
@@ -105,32 +105,57 @@ fn hint_at_box(game: Game) -> Text? {
 fn hint_ashore(game: Game) -> Text {
   if hint_at_box(game) is some(text) { return text }
 
-  carried = game.mail.carried()
-  if houses_due(game).first_where(house => carried.has(house)) is some(id) {
-    house = game.route.houses[id]
-    column = game.carrier.at.cell().column
-    if house.is_lighthouse and column <= house.reach.right {
-      return "→ then ↓ to the lighthouse. Space hops a dog."
+  cell = game.carrier.at.cell()
+  if next_delivery(game) is some(house) and not is_sliding_off(game) {
+    if cell.column < house.reach.left {
+      if house.is_lighthouse {
+        return by_lane(game, "→ then ↓ to the lighthouse. Space hops a dog.")
+      }
+
+      return by_lane(game, "Take the lane → to {house.name}. Space hops a dog.")
     }
 
-    if column < house.reach.left and game.carrier.at.cell().row > lane_row {
-      return "↑ to the lane, then →. Space hops a dog."
-    }
-
-    if column < house.reach.left { return "Take the lane → to {house.name}. Space hops a dog." }
-    if column <= house.reach.right { return "↑ to the box. Space hops a dog." }
+    if house.is_lighthouse { return "↓ to the lighthouse. Space hops a dog." }
+    return "↑ to the box. Space hops a dog."
   }
 
   if next_pier(game) is some(pier)
-      and game.carrier.at.cell().column < pier.area.left
-      and game.carrier.is_on_foot() {
-    return "Take the lane → and meet the boat past the headland."
+      and cell.column < pier.area.left
+      and game.route.ground_at(cell).is_footing() {
+    return by_lane(game, meet_the_boat)
   }
 
+  is_poised = cell.row >= pier_end_row and game.carrier.heading is :south
   match boarding_window(game) {
     some(:opens_in(_)) => "Wait for the boat, somewhere dry."
+    some(:closes_in(_)) if is_poised => "Space leaps for the deck!"
     some(:closes_in(_)) => "↓ down the pier, and Space at its end!"
     some(:closed) | none => missed_hint(game)
+  }
+}
+
+// Returns the first house that's due, whose parcel is in the satchel, and that hasn't been passed.
+fn next_delivery(game: Game) -> House? {
+  carried = game.mail.carried()
+  column = game.carrier.at.cell().column
+  id = try houses_due(game)
+    .first_where(each => carried.has(each) and column <= game.route.houses[each].reach.right)
+  game.route.houses[id]
+}
+
+// No arrow can turn back someone who has run down onto wet planks.
+fn is_sliding_off(game: Game) -> Bool {
+  game.carrier.heading is :south and game.route.ground_at(game.carrier.at.cell()) is :wet_planks
+}
+
+const meet_the_boat = "Take the lane → and meet the boat past the headland."
+
+// Every hint that begins with → goes through here, since off the lane that arrow is a dead end.
+fn by_lane(game: Game, hint_on_lane: Str) -> Text {
+  if game.carrier.at.cell().row > lane_row {
+    "↑ to the lane, then →. Space hops a dog."
+  } else {
+    hint_on_lane
   }
 }
 
@@ -139,8 +164,8 @@ fn missed_hint(game: Game) -> Text {
   has_lane = game.route.piers.any(
     other => pier is some(here) and other.stop == here.stop and other.area.left > here.area.left
   )
-  if has_lane {
-    "Take the lane → and meet the boat past the headland."
+  if has_lane and not is_sliding_off(game) {
+    by_lane(game, meet_the_boat)
   } else {
     "Missed it! Leap in, and they'll fish you out."
   }

@@ -2,11 +2,11 @@
 import ./advice
 import ./app { App }
 import ./boat { Pace }
-import ./carrier { Heading, landing_from }
+import ./carrier { Carrier, Heading, landing_from }
 import ./game { Command, Game }
 import ./mail { HouseId, Letter }
 import ./pilot { Pilot }
-import ./route { RouteNumber, beach_row, lane_row, pier_end_row }
+import ./route { Ground, RouteNumber, beach_row, lane_row }
 import ./space { Cell }
 
 // Their keys are 2, 0 and 4. Ito has the lighthouse.
@@ -15,6 +15,8 @@ const ito = 3
 const wrigley = 4
 
 fn App.line(self) -> Text { @fresh_news() else advice.hint(@game) }
+
+fn App.cell(self) -> Cell { @game.carrier.at.cell() }
 
 fn App.press(edit self, key: Int) { @obey(:pick((key + 9) % 10)) }
 
@@ -29,7 +31,7 @@ fn App.let_news_fade(edit self) {
 }
 
 fn App.run_to_row(edit self, heading: Heading, row: Int) {
-  while @game.carrier.at.cell().row != row {
+  while @cell().row != row {
     @obey(:steer(heading))
     @tick()
   }
@@ -40,7 +42,7 @@ fn App.run_to_box(edit self, box: HouseId) {
   reach = @game.route.houses[box].reach
   @run_to_row(:north, lane_row)
   @obey(:steer(:east))
-  while @game.carrier.at.cell().column < reach.left { @tick() }
+  while @cell().column < reach.left { @tick() }
   if reach.top > lane_row { @run_to_row(:south, reach.top) }
 }
 
@@ -59,14 +61,12 @@ fn first_arrow(hint: Str) -> Heading? {
 }
 
 // Does what the line says for one tick, and nothing more. It doesn't even hop the dogs.
-fn App.follow(edit self) {
-  line = @line()
-  is_at_end = @game.carrier.at.cell().row == pier_end_row and @game.carrier.heading is :south
+fn App.follow(edit self, line: Text) {
   if line.contains("Enter") {
     @obey(:swap)
   } else if line.bytes.first_where(byte => byte.is_digit()) is some(key) {
     @press(key - '0')
-  } else if line.contains("Space") and not line.contains("dog") and is_at_end {
+  } else if line.starts_with("Space leaps") {
     @obey(:jump)
   } else if first_arrow(line) is some(heading) {
     @obey(:steer(heading))
@@ -76,9 +76,11 @@ fn App.follow(edit self) {
 }
 
 // Gives up after 40 seconds, which is longer than the boat takes to round a headland.
-fn App.follow_until(edit self, is_done: fn(Game) -> Bool) {
+fn App.follow_until(edit self, is_done: fn(Game) -> Bool, skips_news: Bool = false) {
   for _ in 0..800 {
-    if not is_done(@game) { @follow() }
+    if not is_done(@game) {
+      @follow(if skips_news { advice.hint(@game) } else { @line() })
+    }
   }
 
   expect is_done(@game)
@@ -175,7 +177,7 @@ test "from the top plank, the hints lead up to the lane and on to the lighthouse
   var app = at_baxters_box([2, 0, 4])
   app.enter()
   app.let_news_fade()
-  expect app.game.carrier.at.cell().row == lane_row + 1 and first_arrow(app.line()) == :north
+  expect app.cell().row == lane_row + 1 and first_arrow(app.line()) == :north
   app.follow_until(game => game.carrier.at.cell().row == lane_row)
   expect first_arrow(app.line()) == :east
   app.follow_until(game => game.box_in_reach() == some(ito))
@@ -183,7 +185,7 @@ test "from the top plank, the hints lead up to the lane and on to the lighthouse
 
 test "with nothing for Baxter, the way is up all of the pier and then along the lane" {
   var app = on_baxters_pier([0, 4])
-  while app.game.carrier.at.cell().row > lane_row {
+  while app.cell().row > lane_row {
     expect first_arrow(app.line()) == :north and not app.line().contains("Enter")
     app.tick()
   }
@@ -218,7 +220,7 @@ test "on the lane, a hop or a trip doesn't change the way" {
   app.follow_until(game => game.carrier.at.cell().column > game.route.houses[ito].reach.right)
   app.obey(:jump)
   dogs_woken = app.game.woken_dogs.size
-  while app.game.carrier.at.cell().column < app.game.route.houses[wrigley].reach.left {
+  while app.cell().column < app.game.route.houses[wrigley].reach.left {
     expect first_arrow(advice.hint(app.game)) == :east
     app.tick()
   }
@@ -273,52 +275,55 @@ test "whatever is packed or in the box, Enter is offered only when it's safe" {
   }
 }
 
-fn App.cell(self) -> Cell { @game.carrier.at.cell() }
+// Gives up after the time that it takes to run across the widest pier.
+fn press_until(edit game: Game, arrow: Heading, is_done: fn(Carrier) -> Bool) {
+  for _ in 0..16 {
+    if is_done(game.carrier) { return }
+    _ = game.obey(:steer(arrow))
+    _ = game.tick()
+  }
+}
+
+fn underfoot(game: Game) -> Ground { game.route.ground_at(game.carrier.at.cell()) }
 
 // Pressing the hint's first arrow has to take the carrier one cell that way, and keep them dry.
-fn check_first_arrow(take app: App) {
-  hint = advice.hint(app.game)
+// This takes a Game, since an App would stop at the finish with the step half taken.
+fn check_first_arrow(take game: Game) {
+  hint = advice.hint(game)
   expect hint.char_count() <= 52
   arrow = first_arrow(hint) else return
-  if not app.game.carrier.is_on_foot() { return }
+  if not game.carrier.is_on_foot() { return }
 
   // Someone who has just landed on wet planks is carried off them before any arrow counts.
-  while app.game.route.ground_at(app.cell()) is :wet_planks and app.game.carrier.heading is :north {
-    app.tick()
-  }
+  while underfoot(game) is :wet_planks and game.carrier.heading is :north { _ = game.tick() }
 
-  from = app.cell()
-  was_facing = app.game.carrier.heading
-  for _ in 0..8 {
-    if app.cell() == from {
-      app.obey(:steer(arrow))
-      app.tick()
-    }
-  }
-
+  from = game.carrier.at.cell()
   next = Cell { column: from.column + arrow.columns, row: from.row + arrow.rows }
-  if arrow is :south and was_facing is not :south and app.game.route.ground_at(next) is :water {
-    // At the end of a pier, it's enough to turn and face the boat.
-    expect app.cell() == from and app.game.carrier.heading is :south
+  if arrow is :south and game.route.ground_at(next) is :water {
+    // At a pier's end it has to turn them to face the boat, once any run along the edge is over.
+    expect game.carrier.heading is not :south
+    press_until(edit game, arrow, carrier => carrier.heading is :south)
+    expect game.carrier.heading is :south and game.carrier.at.cell().row == from.row
   } else {
-    expect app.cell() == next
+    press_until(edit game, arrow, carrier => carrier.at.cell() != from)
+    expect game.carrier.at.cell() == next
   }
 
-  expect app.game.route.ground_at(app.cell()).is_footing()
+  expect underfoot(game).is_footing()
 }
 
 // Checks this spot at a run, at a standstill, and after setting off in each other direction.
 fn check_spot(app: App) {
-  check_first_arrow(app)
-  var stopped = app
+  check_first_arrow(app.game)
+  var stopped = copy app
   stopped.obey(:steer(if app.game.carrier.heading is :south { :north } else { :west }))
   stopped.tick()
-  check_first_arrow(stopped)
+  check_first_arrow(stopped.game)
   for heading in [Heading.north, :west, :east] {
-    var turned = stopped
+    var turned = copy stopped
     turned.obey(:steer(heading))
     turned.tick()
-    check_first_arrow(turned)
+    check_first_arrow(turned.game)
   }
 }
 
@@ -349,41 +354,59 @@ test "from every spot on a headland, the hint's first arrow gets the carrier mov
 }
 
 // The hints have to get the carrier aboard, or else say that the boat has been missed. Short of a
-// swim, they have to deliver every parcel whose house is here or further along the lane.
+// swim, they have to deliver every parcel whose house is here or further along the lane. The news
+// is skipped, since a run that a stray key began goes on while the news hides the hint.
 fn check_way_back(take app: App) {
-  app.let_news_fade()
   before = copy app.game
   if not before.carrier.is_on_foot() { return }
   app.follow_until(
-    game => game.carrier.is_aboard() or game.is_over() or advice.hint(game).starts_with("Missed")
+    game => game.carrier.is_aboard() or game.is_over() or advice.hint(game).starts_with("Missed"),
+    skips_news: true,
   )
 
   if app.game.times_fished_out > before.times_fished_out or app.game.is_over() { return }
+
+  // From here it's the boat or the lake, whatever is pressed.
+  if underfoot(before) is :wet_planks and before.carrier.heading is :south { return }
+
+  // Someone who is just running out of a box's reach has no time for a key and then Enter.
+  is_running_on = before.carrier.stance is :running and before.carrier.heading is :east
+  column = before.carrier.at.cell().column + if is_running_on { 1 } else { 0 }
   for id in advice.houses_due(before) {
-    is_ahead = before.route.houses[id].reach.right >= before.carrier.at.cell().column
+    is_ahead = before.route.houses[id].reach.right >= column
     if is_ahead and before.mail.carried().has(id) { expect app.game.mail.is_delivered(id) }
   }
 }
 
+fn App.tick_with(edit self, edit pilot: Pilot) {
+  if pilot.command(@game) is some(command) { @obey(command) }
+  @tick()
+}
+
+// Each key comes after a delay, which is counted in ticks ashore.
+type Strays = List<(u8, Command)> where it.size <= 16
+
 test "on any route, and after any stray keys, following the hints never leaves me stuck" (
   number: RouteNumber,
   pace: Pace,
-  strays: List<(u8, Command)>,
+  houses_served: HouseId,
+  strays: Strays,
 ) {
+  set_time_limit(120s)
   var app = App.new(number), pilot = Pilot {}
   app.cast_off(pace)
+  while app.game.mail.delivered() < houses_served { app.tick_with(edit pilot) }
   for (delay, stray) in strays {
     var ticks_ashore = 0
     while ticks_ashore <= delay and not app.game.is_over() {
-      if pilot.command(app.game) is some(command) { app.obey(command) }
-      app.tick()
+      app.tick_with(edit pilot)
       if not app.game.carrier.is_aboard() { ticks_ashore += 1 }
     }
 
     if app.game.is_over() { return }
     app.obey(stray)
     app.tick()
-    check_first_arrow(app)
+    check_first_arrow(app.game)
     check_way_back(app)
   }
 }
