@@ -58,6 +58,20 @@ test "the keys make a delivery" {
   expect player.screen().contains("Delivered 1/10   Collected 1/7   Fished out 0")
 }
 
+test "at a box, the screen names the key for its parcel, and whose parcel was taken back" {
+  // Packs Wrigley's and Ito's ahead of Lindgren's, and runs up Lindgren's pier.
+  var player = after_pressing("2403")
+  player.wait(228)
+  player.press(" ")
+  player.wait(40)
+  expect player.screen().contains(" Press 3 to take Lindgren's parcel in hand.           Time left")
+  player.press("\r")
+  player.wait(30)
+  player.press("\r")
+  expect player.screen().contains("Took back Wrigley's parcel.")
+  expect player.screen().contains("Satchel: [Ito] Lindgren Wrigley +1 out")
+}
+
 test "a pause holds everything, and takes no commands" {
   var player = after_pressing("2p")
   player.press(" 1")
