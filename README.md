@@ -21,6 +21,7 @@ Choose a pace on the title screen. The Sunday cruise is the slowest, and marks w
 | `q` | Quits |
 
 - Find the next house's name in the rack, and jump *before* its pier, since you keep the boat's speed.
+- A parcel that's left in the wrong box earns nothing. Enter takes it back, and costs you no other.
 - A box with a flag, `[ ]►`, has outgoing mail.
 - A sleeping dog, `U-.-U`, trips you unless you hop it.
 - Wet planks, `≈`, give no grip. You skid when you land on them, and slide off the end unless you leap.
@@ -32,11 +33,14 @@ Choose a pace on the title screen. The Sunday cruise is the slowest, and marks w
 - A jump ends aboard exactly when the deck covers that spot after the boat has moved on that tick. It ends in a swim exactly when there's neither deck nor footing. When the boat is running straight past the piers, the deck covers three rows from the bow to the stern, and nothing behind the stern.
 - Every letter is in exactly one place: aboard, in the satchel or in a box.
 - The score is the number of parcels in their own boxes. A parcel gets there only from the satchel, while that box is in reach, and is never taken out again.
+- A parcel in the wrong box comes back to the satchel with one swap there. Nothing else leaves the satchel in that swap, except that box's own parcel.
+- When the advice at a box is to deliver or to take a parcel back, a swap leaves nobody else's mail in that box. That the words on the screen follow that advice is only tested.
 - Every swim ends aboard and is counted once, and nothing else is counted.
 
 ## What's only tested
 - The course itself: that the boat's velocity is how it really moves, the deck's outline in a turn, and that it clears the shore.
 - That routes can be finished dry and with all their mail. A scripted player does so on routes 1 to 60, at every pace.
+- The hints. The first arrow is tried from every spot on route 1's first headland, and every offer of Enter at its three boxes, with each order of packing. On drawn routes, a player who presses stray keys and then only obeys the hints gets back aboard, unless the boat has been missed.
 - Running, dogs, wet planks, which box is in reach, the keys, the timer and everything that's drawn.
 - That nothing panics. Arithmetic and indexes are checked at run time.
 
