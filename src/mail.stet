@@ -33,6 +33,7 @@ pub fn Mail.new(senders: [HouseId]) -> Mail {
 
   var manifest = List<Letter>(), aboard = List<Letter>(), posted = List<Posted>()
   for house in 0..house_count {
+    // So far, each house has one parcel aboard, and each sender has one letter in its box.
     invariant every letter: Letter {
       aboard.count(each => each == letter)
         == if letter is :parcel(to) and to < house { 1 } else { 0 }
