@@ -1,6 +1,8 @@
 // The boat's course, and where its deck is on each tick.
 import ./space { Cell, Point, column_width, tile_size }
 
+part proofs/course
+
 // Speeds are in units per tick. The slopes of a detour are 3-4-5 triangles, so a multiple of five
 // keeps every position exact.
 pub table Pace | speed: Int | title: Str {
@@ -24,8 +26,9 @@ const detour_delay = 2 * slope_length * 2 / 5
 pub const detour_columns = (2 * slope_length + level_length - detour_delay) / column_width
 
 // The course starts at column 0. `detours` has the columns at which it turns out, from west to
-// east.
+// east, and each detour is over before the next begins.
 pub data Course { detours: List<Int> }
+  where every i in 1..detours.size { detours[i - 1] + detour_columns <= detours[i] }
 
 // Returns how far the boat has gone when its bow passes this column of the channel.
 pub fn Course.distance_to(self, column: Int) -> Int {
@@ -33,8 +36,14 @@ pub fn Course.distance_to(self, column: Int) -> Int {
 }
 
 fn Course.point_at(self, distance: Int) -> Point {
+  claim if distance % 5 == 0 {
+    5 * (50 + distance - result.x) == 2 * @sloped(@detours.size, distance)
+  }
+
   var point = Cell { column: 0, row: channel_row }.center().plus(Point { x: distance, y: 0 })
-  for start in @detours {
+  for done, start in @detours {
+    invariant if distance % 5 == 0 { 5 * (50 + distance - point.x) == 2 * @sloped(done, distance) }
+
     gone = distance - @distance_to(start)
     outward = gone.clamp(0, slope_length)
     inward = (gone - slope_length - level_length).clamp(0, slope_length)
@@ -51,6 +60,9 @@ pub data Boat { bow: Point, velocity: Point, heading: Point }
 
 // The hull swings around behind the bow, towards where the bow was a boat's length ago.
 pub fn Course.boat_at(self, distance: Int, pace: Pace) -> Boat {
+  claim if distance % 5 == 0 { pace.speed * 3 / 5 <= result.velocity.x <= pace.speed }
+
+  proof slopes_never_overlap(self, @detours.size, distance, distance + pace.speed)
   bow = @point_at(distance)
   keel = bow.minus(@point_at(distance - bow_to_stern))
   length = (keel.x * keel.x + keel.y * keel.y).isqrt()

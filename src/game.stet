@@ -41,6 +41,20 @@ pub fn Game.distance(self) -> Int { @ticks * @pace.speed }
 
 pub fn Game.boat(self) -> Boat { @route.course.boat_at(@distance(), @pace) }
 
+// The velocity that a jump takes from the boat is how its bow really moves in the next tick. That's
+// always onward: even on a detour's slope, three fifths of its speed is to the east.
+pub proof fn the_boat_moves_at_its_velocity(now: Game, next: Game) {
+  require next.route == now.route, next.pace == now.pace, next.ticks == now.ticks + 1
+
+  claim if now.boat() returns here and next.boat() returns there {
+    there.bow.x - here.bow.x == here.velocity.x and there.bow.y - here.bow.y == here.velocity.y
+  }
+
+  claim if now.boat() returns here {
+    now.pace.speed * 3 / 5 <= here.velocity.x <= now.pace.speed and here.velocity.x > 0
+  }
+}
+
 // A jump or a swim that's under way at the finish is seen through, so that it's counted.
 pub fn Game.is_over(self) -> Bool {
   @distance() >= @route.course.distance_to(@route.finish_column)
@@ -117,7 +131,7 @@ fn Game.swap(edit self, box: HouseId) -> News {
 pub fn Game.tick(edit self) -> News? {
   // The boat goes on, whatever the carrier is doing.
   claim @distance() == (old self).distance() + @pace.speed
-  claim @pace == old @pace and @route == old @route
+  claim @ticks == old @ticks + 1 and @pace == old @pace and @route == old @route
 
   // A jump keeps its velocity. It ends aboard exactly if the deck is under it once the boat has
   // moved.
