@@ -58,14 +58,34 @@ const heading_length = 1000
 // `velocity` is how far the bow moves in the next tick, and `heading` points from stern to bow.
 pub data Boat { bow: Point, velocity: Point, heading: Point }
 
+// Whether the heading is a thousand long, give or take rounding. Any other length would stretch or
+// shrink the deck.
+pub spec fn Boat.is_to_scale(self) -> Bool {
+  998 * 998 <= @heading.x * @heading.x + @heading.y * @heading.y <= 1001 * 1001
+}
+
 // The hull swings around behind the bow, towards where the bow was a boat's length ago.
 pub fn Course.boat_at(self, distance: Int, pace: Pace) -> Boat {
+  // Even on a slope, three fifths of the boat's speed is to the east.
   claim if distance % 5 == 0 { pace.speed * 3 / 5 <= result.velocity.x <= pace.speed }
 
+  // The hull goes bow first, and lies along the line from where the bow was 26 tiles ago.
+  claim if distance % 5 == 0 { result.is_to_scale() and result.heading.x >= 0 }
+  claim if distance % 5 == 0 and @point_at(distance - 2600) returns wake {
+    spec east = result.bow.x - wake.x
+    spec south = result.bow.y - wake.y
+    spec rounding = east + max(south, -south)
+    spec skew = result.heading.x * south - result.heading.y * east
+    max(skew, -skew) <= rounding
+  }
+
+  proof slopes_never_overlap(self, @detours.size, distance - bow_to_stern, distance)
   proof slopes_never_overlap(self, @detours.size, distance, distance + pace.speed)
   bow = @point_at(distance)
   keel = bow.minus(@point_at(distance - bow_to_stern))
   length = (keel.x * keel.x + keel.y * keel.y).isqrt()
+  proof scales_to_a_thousand(keel.x, keel.y, length)
+  proof keeps_its_direction(keel.x, keel.y, length)
   Boat {
     bow,
     velocity: @point_at(distance + pace.speed).minus(bow),
@@ -102,6 +122,22 @@ pub fn Spot.inset(self) -> Int {
 
 pub fn Spot.is_on_deck(self) -> Bool { -bow_to_prow <= @astern <= bow_to_stern and @inset() > 0 }
 
+// The hull's outline, grown by `margin` units. It reaches 26 tiles behind the bow, 4 ahead and 3 to
+// each side, and its last 4 taper to 1 on each side at the prow. This shares nothing with the code
+// above, so that a slip there can't change it too.
+spec fn is_in_hull(boat: Boat, point: Point, margin: Int) -> Bool {
+  east = point.x - point.x.floor_mod(100) - (boat.bow.x - boat.bow.x.floor_mod(100))
+  south = point.y - point.y.floor_mod(100) + 50 - (boat.bow.y - boat.bow.y.floor_mod(100))
+
+  // These are in thousandths of a unit, so nothing is rounded.
+  ahead = east * boat.heading.x + south * boat.heading.y
+  starboard = south * boat.heading.x - east * boat.heading.y
+  aside = max(starboard, -starboard) - 1000 * margin
+  -1000 * (2600 + margin) <= ahead <= 1000 * (400 + margin)
+    and aside <= 300_000
+    and 2 * aside + ahead <= 600_000
+}
+
 pub fn Boat.covers(self, point: Point) -> Bool {
   // In the channel, the deck is the bow's row and the row on each side, for the length of the hull.
   claim if @heading == Point { x: heading_length, y: 0 } and @bow.y == 2900 {
@@ -110,6 +146,10 @@ pub fn Boat.covers(self, point: Point) -> Bool {
     (if result { is_abreast and -4 <= columns_astern <= 26 })
       and (if is_abreast and 0 <= columns_astern <= 26 { result })
   }
+
+  // At any heading, the deck is the hull's outline, to within a fiftieth of a tile.
+  claim if is_in_hull(self, point, margin: -2) { result }
+  claim if result { is_in_hull(self, point, margin: 2) }
 
   @locate(point).is_on_deck()
 }

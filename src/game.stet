@@ -39,7 +39,11 @@ pub fn Game.new(number: RouteNumber, pace: Pace) -> Game {
 // The boat isn't stored, so nothing but the count of ticks can move it or hold it back.
 pub fn Game.distance(self) -> Int { @ticks * @pace.speed }
 
-pub fn Game.boat(self) -> Boat { @route.course.boat_at(@distance(), @pace) }
+pub fn Game.boat(self) -> Boat {
+  claim result.is_to_scale()
+
+  @route.course.boat_at(@distance(), @pace)
+}
 
 // The velocity that a jump takes from the boat is how its bow really moves in the next tick. That's
 // always onward: even on a detour's slope, three fifths of its speed is to the east.
