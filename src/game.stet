@@ -67,6 +67,12 @@ pub fn Game.is_over(self) -> Bool {
 
 // Returns the box that the carrier could swap the mail at right now.
 pub fn Game.box_in_reach(self) -> HouseId? {
+  claim if @carrier.stance is :running | :standing {
+    result == @route.box_in_reach(@carrier.at.cell())
+  } else {
+    result is none
+  }
+
   if @carrier.is_on_foot() { @route.box_in_reach(@carrier.at.cell()) } else { none }
 }
 

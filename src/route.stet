@@ -38,25 +38,51 @@ pub fn Ground.is_footing(self) -> Bool { self is :lane | :planks | :wet_planks }
 // ashore can serve.
 pub data House { name: Text, box: Cell, reach: Area, stop: Int, is_lighthouse: Bool = false }
 
+// The reach is the two rows in front of the box, and one to three columns to each side.
+spec fn House.reach_adjoins_box(self) -> Bool {
+  1 <= @box.column - @reach.left <= 3
+    and @reach.right - @box.column == @box.column - @reach.left
+    and @reach.top == @box.row + (if @is_lighthouse { -2 } else { 1 })
+    and @reach.bottom == @reach.top + 1
+}
+
 // The last rows of a wet pier are slippery.
 pub data Pier { area: Area, house: HouseId, stop: Int, is_wet: Bool }
 
-pub data Route {
-  number: RouteNumber,
-  houses: List<House> = [],
-  piers: List<Pier> = [],
-  lanes: List<Area> = [],
-  dogs: List<Area> = [],
+pub type Route {
+  pub readonly number: RouteNumber,
+  pub readonly houses: List<House> = [],
+  pub readonly piers: List<Pier> = [],
+  pub readonly lanes: List<Area> = [],
+  pub readonly dogs: List<Area> = [],
   // The column of each headland's point.
-  headlands: List<Int> = [],
-  course: Course = Course { detours: [] },
-  finish_column: Int = 0,
+  pub readonly headlands: List<Int> = [],
+  pub readonly course: Course = Course { detours: [] },
+  pub readonly finish_column: Int = 0,
   // Whose parcel belongs in each pigeonhole of the boat's rack.
-  rack: List<HouseId> = [],
-  senders: List<HouseId> = [],
+  pub readonly rack: List<HouseId> = [],
+  pub readonly senders: List<HouseId> = [],
+}
+  // A box is reached from just in front of it, and the boxes are far apart, from west to east.
+  claim every house in @houses { house.reach_adjoins_box() }
+  claim every east in 0..@houses.size {
+    every west in 0..east { @houses[west].box.column + 40 <= @houses[east].box.column }
+  }
+
+  // A pier leads to its own house's box.
+  claim every pier in @piers {
+    pier.house < @houses.size
+      and @houses[pier.house].reach == Area { ..pier.area, top: 4, bottom: 5 }
+  }
+
+// Whether the next house can have its box at this column.
+spec fn Route.has_room_at(self, column: Int) -> Bool {
+  every house in @houses { house.box.column + 40 <= column }
 }
 
-data PierPlan { width: Int, is_wet: Bool = false, has_dog: Bool = false }
+type PierWidth = Int where it == 5 or it == 7
+
+data PierPlan { width: PierWidth, is_wet: Bool = false, has_dog: Bool = false }
 
 type StopPlan = single(PierPlan) | headland(before: PierPlan, after: PierPlan)
 
@@ -76,6 +102,8 @@ fn plan_stops(edit rng: random.Rng) -> List<StopPlan> {
 pub fn Route.new(number: RouteNumber) -> Route {
   var rng = random.new(number), route = Route { number }, column = first_pier_column
   for stop, plan in plan_stops(edit rng) {
+    invariant route.has_room_at(if stop > 0 { column + 40 } else { column })
+
     if stop > 0 { column += 56 + rng.below(9) }
     match plan {
       :single(pier) => route.add_pier(column, stop, pier, edit rng)
@@ -100,6 +128,9 @@ fn Route.unused_name(self, edit rng: random.Rng) -> Text {
 }
 
 fn Route.add_pier(edit self, column: Int, stop: Int, plan: PierPlan, edit rng: random.Rng) {
+  proved require @has_room_at(column)
+  claim @has_room_at(column + 40)
+
   box = Cell { column, row: box_row }
   reach = Area.around(column, plan.width, lane_row, beach_row)
   @houses.push(House { name: @unused_name(edit rng), box, reach, stop })
@@ -115,6 +146,9 @@ fn Route.add_pier(edit self, column: Int, stop: Int, plan: PierPlan, edit rng: r
 // A lane crosses the headland's neck from the pier at `start`, and a path leads from it out to the
 // lighthouse. Returns the column at which the lane ends.
 fn Route.add_headland(edit self, start: Int, stop: Int, edit rng: random.Rng) -> Int {
+  proved require @has_room_at(start + 40)
+  claim @has_room_at(result)
+
   middle = start + pier_to_detour + detour_columns / 2
   end = start + pier_to_detour + detour_columns + detour_to_pier
   @course.detours.push(start + pier_to_detour)
@@ -139,7 +173,16 @@ fn is_on_headland(middle: Int, cell: Cell) -> Bool {
   cell.row <= point_row and 2 * (cell.column - middle).abs() <= 8 + 3 * (point_row - cell.row)
 }
 
+// The claim has its own test, so that a slip in `Area.has` can't change it too.
+spec fn is_within(cell: Cell, area: Area) -> Bool {
+  area.left <= cell.column <= area.right and area.top <= cell.row <= area.bottom
+}
+
 pub fn Route.ground_at(self, cell: Cell) -> Ground {
+  // There's footing on the piers and the lanes, and nowhere else.
+  claim result.is_footing()
+    == (@piers.any(pier => is_within(cell, pier.area)) or @lanes.any(lane => is_within(cell, lane)))
+
   if @piers.first_where(pier => pier.area.has(cell)) is some(pier) {
     return if pier.is_wet and cell.row > pier_end_row - wet_rows { :wet_planks } else { :planks }
   }
@@ -151,5 +194,28 @@ pub fn Route.ground_at(self, cell: Cell) -> Ground {
 
 // Returns the house whose box can be reached from this cell.
 pub fn Route.box_in_reach(self, cell: Cell) -> HouseId? {
+  // No box is reached from afar.
+  claim if result is some(id) {
+    id < @houses.size
+      and -3 <= cell.column - @houses[id].box.column <= 3
+      and -2 <= cell.row - @houses[id].box.row <= 2
+  }
+
+  // A pier's box is reached from its top plank and the lane above that, and from nowhere else.
+  claim every pier in @piers {
+    (result == some(pier.house))
+      == (pier.area.left <= cell.column <= pier.area.right and 4 <= cell.row <= 5)
+  }
+
+  // A lighthouse's is reached from the last two rows of its path.
+  claim every id: HouseId {
+    if @houses.get(id) is some(house)
+        and house.is_lighthouse
+        and -1 <= cell.column - house.box.column <= 1
+        and 1 <= house.box.row - cell.row <= 2 {
+      result == some(id)
+    }
+  }
+
   HouseId.of(try @houses.find_where(house => house.reach.has(cell)))
 }

@@ -16,6 +16,8 @@ pub fn Point.minus(self, other: Point) -> Point { Point { x: @x - other.x, y: @y
 pub fn Point.times(self, factor: Int) -> Point { Point { x: @x * factor, y: @y * factor } }
 
 pub fn Point.cell(self) -> Cell {
+  claim 0 <= @x - 100 * result.column < 100 and 0 <= @y - 200 * result.row < 200
+
   Cell { column: @x.floor_div(column_width), row: @y.floor_div(row_height) }
 }
 
