@@ -64,7 +64,12 @@ pub fn Carrier.steer(edit self, heading: Heading) {
 fn spring_velocity(boat: Boat) -> Point { boat.velocity.plus(Heading.north.stride()) }
 
 // Returns where a jump from the bow would come down, if it began now.
-pub fn landing_from(boat: Boat) -> Point { boat.bow.plus(spring_velocity(boat).times(leap_ticks)) }
+pub fn landing_from(boat: Boat) -> Point {
+  claim result.x == boat.bow.x + 12 * boat.velocity.x
+    and result.y == boat.bow.y + 12 * (boat.velocity.y - 50)
+
+  boat.bow.plus(spring_velocity(boat).times(leap_ticks))
+}
 
 // Springs from the bow, or leaps ahead on foot. Nobody leaps into a bush or a wall.
 pub fn Carrier.jump(edit self, route: Route, boat: Boat) {

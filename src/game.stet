@@ -61,6 +61,8 @@ pub proof fn the_boat_moves_at_its_velocity(now: Game, next: Game) {
 
 // A jump or a swim that's under way at the finish is seen through, so that it's counted.
 pub fn Game.is_over(self) -> Bool {
+  claim if @carrier.stance is :airborne(_, _) | :swimming(_) { not result }
+
   @distance() >= @route.course.distance_to(@route.finish_column)
     and @carrier.stance is not :airborne(_, _) | :swimming(_)
 }
@@ -89,6 +91,17 @@ pub fn Game.obey(edit self, command: Command) -> News? {
       and velocity.x == @boat().velocity.x
       and velocity.y == @boat().velocity.y - 50
   }
+
+  // Every jump is the player's own, and lasts 12 ticks.
+  claim if @carrier.stance is :airborne(_, ticks_left)
+      and old @carrier.stance is not :airborne(_, _) {
+    command is :jump and ticks_left == 12
+  }
+
+  // No key puts the carrier aboard or in the lake, and only a jump from the bow leaves the boat.
+  claim (@carrier.stance is :swimming(_)) == (old @carrier.stance is :swimming(_))
+  claim (@carrier.stance is :aboard(_))
+    == (old @carrier.stance is :aboard(astern) and not (command is :jump and astern == 0))
 
   // No key steers a jump or cuts a swim short.
   claim if old @carrier.stance is :airborne(_, _) | :swimming(_) {
@@ -150,7 +163,7 @@ pub fn Game.tick(edit self) -> News? {
       and if ticks_left > 1 {
         @carrier.stance == :airborne(velocity, ticks_left - 1)
       } else {
-        @carrier.is_aboard() == @boat().covers(@carrier.at)
+        (@carrier.stance is :aboard(_)) == @boat().covers(@carrier.at)
       }
   }
 
@@ -158,6 +171,20 @@ pub fn Game.tick(edit self) -> News? {
   claim if old @carrier.stance is :airborne(_, ticks_left) and ticks_left <= 1 {
     (@carrier.stance is :swimming(_))
       == not (@boat().covers(@carrier.at) or @route.ground_at(@carrier.at.cell()).is_footing())
+  }
+
+  // Time alone starts no jump and takes nobody off the boat. The only ways aboard are to come down
+  // on the deck and to be fished out.
+  claim match old @carrier.stance {
+    :aboard(_) => @carrier.stance is :aboard(_)
+    :airborne(_, ticks_left) => (@carrier.stance is :airborne(_, _)) == (ticks_left > 1)
+    :swimming(ticks_left) => (@carrier.stance is :aboard(_)) == (ticks_left <= 1)
+    else => @carrier.stance is not :aboard(_) | :airborne(_, _)
+  }
+
+  // A swim begins only where there's no footing, and lasts 50 ticks.
+  claim if @carrier.stance is :swimming(ticks_left) and old @carrier.stance is not :swimming(_) {
+    ticks_left == 50 and not @route.ground_at(@carrier.at.cell()).is_footing()
   }
 
   // Every swim ends aboard and is counted then, and nothing else is counted.
