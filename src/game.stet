@@ -30,6 +30,12 @@ pub type Game {
 }
 
 pub fn Game.new(number: RouteNumber, pace: Pace) -> Game {
+  // A run begins at the bow, with nothing counted.
+  claim result.pace == pace and result.ticks == 0 and result.carrier.stance == :aboard(0)
+  claim result.mail.delivered() == 0
+    and result.mail.collected() == 0
+    and result.times_fished_out == 0
+
   route = Route.new(number)
   carrier = Carrier.new(route.course.boat_at(0, pace))
   mail = Mail.new(route.senders)
@@ -111,6 +117,9 @@ pub fn Game.obey(edit self, command: Command) -> News? {
   // Only a swap changes what's in the boxes, and nothing passes between the boat and the shore.
   claim command is :swap or @mail.posted == old @mail.posted
   claim (old @carrier).is_aboard() or @mail.aboard == old @mail.aboard
+
+  // No key collects a letter, or takes one off the count.
+  claim @mail.collected() == (old @mail).collected()
 
   // A point is earned only at the parcel's own box, with that parcel in the satchel.
   claim every house: HouseId {
@@ -197,6 +206,17 @@ pub fn Game.tick(edit self) -> News? {
 
   // The lake takes no letters, and time alone delivers none.
   claim @mail.manifest == old @mail.manifest and @mail.posted == old @mail.posted
+
+  // Coming aboard empties the satchel onto the boat, and that's when its outgoing letters are
+  // collected. On any other tick, no letter moves.
+  claim if @carrier.stance is :aboard(_) and old @carrier.stance is not :aboard(_) {
+    @mail.satchel.is_empty()
+      and @mail.aboard == old @mail.aboard + old @mail.satchel
+      and @mail.collected()
+        == (old @mail).collected() + (old @mail.satchel).count(letter => letter is :outgoing(_))
+  } else {
+    @mail == old @mail
+  }
 
   @ticks += 1
   moved = @carrier.tick(@route, @boat())

@@ -1,10 +1,14 @@
 // Where every letter is, and what it earns.
+part proofs/tally
 
 pub const house_count = 10
 pub const satchel_room = 3
 
 // Houses are numbered in the order that the route reaches them.
 pub type HouseId = Int where 0 <= it < house_count
+
+// The claims on the tally count these.
+const every_house: [HouseId] = [0, 1, 2, 3, 4, 5, 6, 7, 8, 9]
 
 // Each house is sent one parcel, and some have a letter of their own to send.
 pub type Letter = parcel(to: HouseId) | outgoing(from: HouseId)
@@ -30,6 +34,8 @@ pub type Mail {
 pub fn Mail.new(senders: [HouseId]) -> Mail {
   claim every house: HouseId { result.aboard.has(:parcel(house)) }
   claim every house: HouseId { result.manifest.has(:outgoing(house)) == senders.has(house) }
+  claim every house: HouseId { result.has_outgoing(house) == senders.has(house) }
+  claim result.satchel.is_empty() and result.delivered() == 0 and result.collected() == 0
 
   var manifest = List<Letter>(), aboard = List<Letter>(), posted = List<Posted>()
   for house in 0..house_count {
@@ -74,10 +80,21 @@ pub fn Mail.stray_in(self, box: HouseId) -> HouseId? {
 pub fn Mail.delivered(self) -> Int {
   claim result == @posted.count(each => each.letter is :parcel(to) and to == each.box)
 
+  // A house earns one point at most.
+  claim result
+    == every_house.count(house => @posted.has(Posted { letter: :parcel(house), box: house }))
+
+  proof each_parcel_scores_once(self)
   @posted.count(each => each.letter == :parcel(each.box))
 }
 
-pub fn Mail.collected(self) -> Int { @aboard.count(letter => letter is :outgoing(_)) }
+pub fn Mail.collected(self) -> Int {
+  // It's the number of houses whose own letter has reached the boat.
+  claim result == every_house.count(house => @aboard.has(:outgoing(house)))
+
+  proof each_letter_is_collected_once(self)
+  @aboard.count(letter => letter is :outgoing(_))
+}
 
 pub fn Mail.outgoing_total(self) -> Int { @manifest.count(letter => letter is :outgoing(_)) }
 
