@@ -1,7 +1,7 @@
 // One run of a route: what the player's commands do, and what happens on each tick.
 import ./boat { Boat, Pace }
 import ./carrier { Carrier, Event, Heading }
-import ./mail { HouseId, Mail, house_count }
+import ./mail { HouseId, Mail, Posted, house_count }
 import ./route { Route, RouteNumber }
 import ./space { Area }
 
@@ -128,6 +128,24 @@ pub fn Game.obey(edit self, command: Command) -> News? {
         and (old self).box_in_reach() == some(house)
         and (old @mail.satchel).has(:parcel(house))
     }
+  }
+
+  // Enter takes out all that isn't addressed to the box in reach, and delivers its parcel if that's
+  // in hand. Taking a wrong parcel back costs no other.
+  claim if command is :swap and (old self).box_in_reach() is some(box) {
+    (every each in old @mail.posted {
+      if each.box == box and each.letter != :parcel(box) { @mail.satchel.has(each.letter) }
+    })
+      and (if (old @mail).has_in_hand(box) { @mail.is_delivered(box) })
+      and (if (old @mail).has_stray_in(box) {
+        every letter in old @mail.satchel { letter == :parcel(box) or @mail.satchel.has(letter) }
+      })
+  }
+
+  // No other box is touched.
+  claim every each: Posted {
+    (old self).box_in_reach() == some(each.box)
+      or @mail.posted.has(each) == (old @mail.posted).has(each)
   }
 
   match command {

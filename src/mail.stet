@@ -69,6 +69,15 @@ pub fn Mail.has_outgoing(self, house: HouseId) -> Bool {
   @posted.has(Posted { letter: :outgoing(house), box: house })
 }
 
+// Whether this house's parcel is the first one in the satchel.
+pub spec fn Mail.has_in_hand(self, house: HouseId) -> Bool {
+  @satchel.first_where(letter => letter is :parcel(_)) == some(Letter.parcel(house))
+}
+
+pub spec fn Mail.has_stray_in(self, box: HouseId) -> Bool {
+  any each in @posted { each.box == box and each.letter is :parcel(to) and to != box }
+}
+
 // Returns whose parcel was left in this box by mistake.
 pub fn Mail.stray_in(self, box: HouseId) -> HouseId? {
   stray =
@@ -149,8 +158,15 @@ pub fn Mail.swap(edit self, box: HouseId) -> Letter? {
   }
 
   // The right parcel always earns it.
-  claim if (old @satchel).first_where(letter => letter is :parcel(_)) == some(Letter.parcel(box)) {
-    @is_delivered(box)
+  claim if (old self).has_in_hand(box) { @is_delivered(box) }
+
+  // All that isn't addressed to this box goes in the satchel, and no other box is touched.
+  claim every each in old @posted {
+    if each.box == box and each.letter != :parcel(box) { @satchel.has(each.letter) }
+  }
+
+  claim every each: Posted {
+    each.box == box or @posted.has(each) == (old @posted).has(each)
   }
 
   // A parcel in the wrong box comes back with one swap, and costs no other.
@@ -168,6 +184,10 @@ pub fn Mail.swap(edit self, box: HouseId) -> Letter? {
       if (old @posted).has(Posted { letter, box }) {
         @posted.has(Posted { letter, box }) or @satchel.has(letter)
       }
+    }
+
+    invariant every each: Posted {
+      each.box == box or @posted.has(each) == (old @posted).has(each)
     }
 
     @satchel.push(@posted.remove(at).letter)
