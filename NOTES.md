@@ -22,6 +22,7 @@
 - A swap that takes a wrong parcel back leaves the one in hand only if it's addressed to that box. Otherwise that stays in hand, and the message says whose was taken back. The parcel that's taken back goes last in the satchel, even if there are three there already.
 - At a box, the hint offers Enter if its parcel is in hand, and names that parcel's key if it's elsewhere in the satchel. Failing that, it offers Enter to take back someone else's parcel, or gives the way onward.
 - On foot, a hint's first arrow gets the carrier on their way from that spot. Off the lane, when the way is by the lane, that's ↑. Someone who faces the boat at a pier's end is told only to leap, and someone sliding down wet planks is never told to turn back.
+- News stays up for 1.5 seconds, in place of the hint. As soon as the carrier runs, the hint comes back and the news moves to the last row, in place of the list of keys.
 - The hints lead to the next house whose parcel is in the satchel, and never back to one that's been passed.
 - Only the bow can be jumped from. The carrier walks there unprompted after coming aboard.
 - The carrier lands running. A turn that's asked for early waits until there's a way to take it, and a sideways turn at a run waits for the lane.

@@ -10,7 +10,7 @@ pub type Screen = title | playing | paused | report
 
 const notice_ticks = ticks_per_second * 3 / 2
 
-data Notice { text: Text, until_tick: Int }
+data Notice { text: Text, until_tick: Int, covers_hint: Bool = true }
 
 // `focus` is the point that the view of the lake follows.
 pub type App {
@@ -19,6 +19,8 @@ pub type App {
   pub readonly focus: Point,
   notice: Notice? = none,
 }
+  // A run goes on by itself, so it never goes on with its hint hidden.
+  claim if @game.carrier.stance is :running and @notice is some(notice) { not notice.covers_hint }
 
 pub fn App.new(number: RouteNumber) -> App { on_route(number, :sunday, :title) }
 
@@ -38,23 +40,39 @@ pub fn App.resume(edit self) {
 }
 
 pub fn App.obey(edit self, command: Command) {
-  if @screen is :playing { @announce(@game.obey(command)) }
+  if @screen is not :playing { return }
+  news = @game.obey(command)
+  announce(edit @notice, news, @game)
 }
 
 pub fn App.tick(edit self) {
   if @screen is not :playing { return }
-  @announce(@game.tick())
+  news = @game.tick()
+  announce(edit @notice, news, @game)
   @focus = scene.follow(@focus, scene.target_of(@game))
   if @game.is_over() { @screen = :report }
 }
 
-fn App.announce(edit self, news: News?) {
-  if news is some(latest) and advice.describe(latest, @game) is some(text) {
-    @notice = Notice { text, until_tick: @game.ticks + notice_ticks }
+fn announce(edit notice: Notice?, news: News?, game: Game) {
+  if news is some(latest) and advice.describe(latest, game) is some(text) {
+    notice = Notice { text, until_tick: game.ticks + notice_ticks }
   }
+
+  if game.carrier.stance is :running and edit notice is some(shown) { shown.covers_hint = false }
 }
 
 pub fn App.fresh_news(self) -> Text? {
   notice = try @notice
   if @game.ticks < notice.until_tick { notice.text } else { none }
+}
+
+pub fn App.is_hint_covered(self) -> Bool {
+  @notice is some(notice) and notice.covers_hint and @game.ticks < notice.until_tick
+}
+
+// Returns the line under the lake.
+pub fn App.line(self) -> Text {
+  claim if @game.carrier.stance is :running { result == advice.hint(@game) }
+
+  if @is_hint_covered() and @fresh_news() is some(text) { text } else { advice.hint(@game) }
 }

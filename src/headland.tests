@@ -14,8 +14,6 @@ const baxter = 2
 const ito = 3
 const wrigley = 4
 
-fn App.line(self) -> Text { @fresh_news() else advice.hint(@game) }
-
 fn App.cell(self) -> Cell { @game.carrier.at.cell() }
 
 fn App.press(edit self, key: Int) { @obey(:pick((key + 9) % 10)) }
@@ -76,14 +74,12 @@ fn App.follow(edit self, line: Text) {
 }
 
 // Gives up after 40 seconds, which is longer than the boat takes to round a headland.
-fn App.follow_until(edit self, is_done: fn(Game) -> Bool, skips_news: Bool = false) {
+fn App.follow_until(edit self, is_done: fn(App) -> Bool) {
   for _ in 0..800 {
-    if not is_done(@game) {
-      @follow(if skips_news { advice.hint(@game) } else { @line() })
-    }
+    if not is_done(self) { @follow(@line()) }
   }
 
-  expect is_done(@game)
+  expect is_done(self)
 }
 
 fn App.contents(self, box: HouseId) -> List<Letter> {
@@ -178,9 +174,9 @@ test "from the top plank, the hints lead up to the lane and on to the lighthouse
   app.enter()
   app.let_news_fade()
   expect app.cell().row == lane_row + 1 and first_arrow(app.line()) == :north
-  app.follow_until(game => game.carrier.at.cell().row == lane_row)
+  app.follow_until(now => now.cell().row == lane_row)
   expect first_arrow(app.line()) == :east
-  app.follow_until(game => game.box_in_reach() == some(ito))
+  app.follow_until(now => now.game.box_in_reach() == some(ito))
 }
 
 test "with nothing for Baxter, the way is up all of the pier and then along the lane" {
@@ -200,8 +196,8 @@ test "from the lighthouse with no parcel left, the hints lead back to the boat" 
   app.enter()
   app.let_news_fade()
   expect app.game.mail.delivered() == 2 and first_arrow(app.line()) == :north
-  app.follow_until(game => game.box_in_reach() == some(wrigley))
-  app.follow_until(game => game.carrier.is_aboard())
+  app.follow_until(now => now.game.box_in_reach() == some(wrigley))
+  app.follow_until(now => now.game.carrier.is_aboard())
   expect app.game.times_fished_out == 0
 }
 
@@ -210,14 +206,14 @@ test "with Baxter's parcel forgotten in the satchel, the hints still lead to the
   app.run_to_box(ito)
   app.run_to_row(:north, beach_row)
   expect first_arrow(app.line()) == :south
-  app.follow_until(game => game.carrier.is_aboard())
+  app.follow_until(now => now.game.carrier.is_aboard())
   expect app.game.mail.is_delivered(ito) and app.game.mail.is_delivered(wrigley)
 }
 
 test "on the lane, a hop or a trip doesn't change the way" {
   var app = at_baxters_box([])
   app.run_to_box(ito)
-  app.follow_until(game => game.carrier.at.cell().column > game.route.houses[ito].reach.right)
+  app.follow_until(now => now.cell().column > now.game.route.houses[ito].reach.right)
   app.obey(:jump)
   dogs_woken = app.game.woken_dogs.size
   while app.cell().column < app.game.route.houses[wrigley].reach.left {
@@ -226,6 +222,14 @@ test "on the lane, a hop or a trip doesn't change the way" {
   }
 
   expect app.game.woken_dogs.size == dogs_woken + 1
+}
+
+test "after a ↓ that's pressed during a swap, the hint is seen before the wet planks" {
+  var app = at_baxters_box([2, 0, 4])
+  app.obey(:swap)
+  app.obey(:steer(:south))
+  app.follow_until(now => now.game.carrier.is_aboard())
+  expect app.game.mail.delivered() == 3 and app.game.times_fished_out == 0
 }
 
 // Tries every way of pressing Enter and the parcels' keys, up to `presses` of them in a row. What's
@@ -354,14 +358,12 @@ test "from every spot on a headland, the hint's first arrow gets the carrier mov
 }
 
 // The hints have to get the carrier aboard, or else say that the boat has been missed. Short of a
-// swim, they have to deliver every parcel whose house is here or further along the lane. The news
-// is skipped, since a run that a stray key began goes on while the news hides the hint.
+// swim, they have to deliver every parcel whose house is here or further along the lane.
 fn check_way_back(take app: App) {
   before = copy app.game
   if not before.carrier.is_on_foot() { return }
   app.follow_until(
-    game => game.carrier.is_aboard() or game.is_over() or advice.hint(game).starts_with("Missed"),
-    skips_news: true,
+    now => now.game.carrier.is_aboard() or now.game.is_over() or now.line().starts_with("Missed")
   )
 
   if app.game.times_fished_out > before.times_fished_out or app.game.is_over() { return }

@@ -2,6 +2,7 @@
 import extra/term_ui as ui
 import extra/tui { Frame, Run, Style }
 import ./advice { Window, pigeonhole_keys }
+import ./app { App }
 import ./game { Game }
 import ./mail { HouseId, house_count }
 import ./space { ticks_per_second }
@@ -10,6 +11,8 @@ const pigeonholes_per_row = 5
 const pigeonhole_width = 16
 const gauge_width = 10
 const countdown_width = 26
+
+const key_list = "1-0 parcel   Space jump   Arrows run   Enter swap   p pause   q quit"
 
 const plain = Style {}
 const faint = Style { dim: true }
@@ -57,22 +60,22 @@ fn put_on_chart(edit frame: Frame, game: Game, column: Int, mark: Str, style: St
   frame.put(column * (frame.columns - 1) / game.route.finish_column, 0, mark, style)
 }
 
-// `news` takes the place of the hint while it's fresh.
-pub fn below(game: Game, news: Text?) {
+// Fresh news takes the place of the hint, or of the list of keys once the hint is needed.
+pub fn below(app: App) {
+  game = app.game
   ui.canvas(height: :fixed(5), (edit frame) => {
-    if news is some(text) {
-      frame.put(1, 0, text, bright)
-    } else {
-      frame.put(1, 0, advice.hint(game), plain)
-    }
-
+    frame.put(1, 0, app.line(), if app.is_hint_covered() { bright } else { plain })
     if advice.boarding_window(game) is some(window) {
       frame.put_row(frame.columns - countdown_width, 0, [countdown(window)])
     }
 
     frame.put_row(1, 1, due_and_satchel(game))
     draw_rack(edit frame, game, top: 2)
-    frame.put(1, 4, "1-0 parcel   Space jump   Arrows run   Enter swap   p pause   q quit", faint)
+    if not app.is_hint_covered() and app.fresh_news() is some(news) {
+      frame.put(1, 4, news, bright)
+    } else {
+      frame.put(1, 4, key_list, faint)
+    }
   })
 }
 

@@ -63,7 +63,7 @@ fn lake(app: App) {
 fn lake_with_panels(app: App) {
   panels.above(app.game)
   lake(app)
-  panels.below(app.game, app.fresh_news())
+  panels.below(app)
 }
 
 fn draw_banner(edit frame: Frame) {

@@ -121,6 +121,33 @@ test "news gives way to the hint after a moment" {
   expect not player.screen().contains("The satchel is full")
 }
 
+// Returns the line under the lake, without the countdown, and the screen's last line.
+fn Player.lines(edit self) -> (Text, Text) {
+  screen = @screen()
+  rows = screen.lines()
+  (rows[19].trim().cut_text("  ").0, rows[23].trim())
+}
+
+test "once the carrier runs, news moves to the last row and stays there until it fades" {
+  var player = after_pressing("23")
+  player.wait(228)
+  player.press(" ")
+  player.wait(40)
+  player.press("\r\x1b[C")
+  player.wait(8)
+  (news, keys) = player.lines()
+  expect news == "Delivered to Lindgren!" and keys.starts_with("1-0 parcel")
+
+  hint = "↓ down the pier, and Space at its end!"
+  for _ in 0..21 {
+    player.wait(1)
+    expect player.lines() == (hint, news)
+  }
+
+  player.wait(1)
+  expect player.app.game.carrier.stance is :standing and player.lines() == (hint, keys)
+}
+
 test "every part of a run can be drawn, in a window of any size" {
   var player = after_pressing("3"), pilot = Pilot { hesitation: each(0, 40) }
   player.session.resize(each((80, 24), (133, 47)))
