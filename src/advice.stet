@@ -171,6 +171,12 @@ fn missed_hint(game: Game) -> Text {
   }
 }
 
+// This goes by the place alone, since the news breaks while the carrier is still busy swapping.
+fn is_beside_stray(game: Game, box: HouseId) -> Bool {
+  game.route.box_in_reach(game.carrier.at.cell()) == some(box)
+    and game.mail.stray_in(box) is not none
+}
+
 pub fn describe(news: News, game: Game) -> Text? {
   match news {
     :moved(:landed) => none
@@ -180,7 +186,9 @@ pub fn describe(news: News, game: Game) -> Text? {
     :tripped => "WOOF! Space hops over a sleeping dog."
     :satchel_full => "The satchel is full. Press a number again to unpack."
     :delivered(house) => "Delivered to {game.route.houses[house].name}!"
-    :misdelivered(house) => "That isn't {game.route.houses[house].name}'s! Enter takes it back."
+    :misdelivered(house) if is_beside_stray(game, house) =>
+      "That isn't {game.route.houses[house].name}'s! Enter takes it back."
+    :misdelivered(house) => "That isn't {game.route.houses[house].name}'s!"
     :taken_back(whose) => "Took back {game.route.houses[whose].name}'s parcel."
     :nothing_delivered => "Nothing delivered."
   }

@@ -10,7 +10,8 @@ pub type Screen = title | playing | paused | report
 
 const notice_ticks = ticks_per_second * 3 / 2
 
-data Notice { text: Text, until_tick: Int, covers_hint: Bool = true }
+// News is worded each time that it's shown, so that an offer in it can't go stale.
+data Notice { news: News, until_tick: Int, covers_hint: Bool = true }
 
 // `focus` is the point that the view of the lake follows.
 pub type App {
@@ -54,8 +55,8 @@ pub fn App.tick(edit self) {
 }
 
 fn announce(edit notice: Notice?, news: News?, game: Game) {
-  if news is some(latest) and advice.describe(latest, game) is some(text) {
-    notice = Notice { text, until_tick: game.ticks + notice_ticks }
+  if news is some(latest) and advice.describe(latest, game) is not none {
+    notice = Notice { news: latest, until_tick: game.ticks + notice_ticks }
   }
 
   if game.carrier.stance is :running and edit notice is some(shown) { shown.covers_hint = false }
@@ -63,7 +64,7 @@ fn announce(edit notice: Notice?, news: News?, game: Game) {
 
 pub fn App.fresh_news(self) -> Text? {
   notice = try @notice
-  if @game.ticks < notice.until_tick { notice.text } else { none }
+  if @game.ticks < notice.until_tick { advice.describe(notice.news, @game) } else { none }
 }
 
 pub fn App.is_hint_covered(self) -> Bool {

@@ -232,6 +232,16 @@ test "after a ↓ that's pressed during a swap, the hint is seen before the wet 
   expect app.game.mail.delivered() == 3 and app.game.times_fished_out == 0
 }
 
+test "the news stops offering Enter once the box is out of reach" {
+  var app = at_baxters_box([0, 4])
+  app.enter()
+  expect app.fresh_news() == "That isn't Baxter's! Enter takes it back."
+  app.run_to_row(:south, beach_row + 1)
+  expect app.fresh_news() == "That isn't Baxter's!"
+  app.run_to_row(:north, beach_row)
+  expect app.fresh_news() == "That isn't Baxter's! Enter takes it back."
+}
+
 // Tries every way of pressing Enter and the parcels' keys, up to `presses` of them in a row. What's
 // on the line is checked before each, both while the news is fresh and once it has faded.
 fn check_offers(app: App, box: HouseId, presses: Int) {
