@@ -46,7 +46,25 @@ pub fn boarding_window(game: Game) -> Window? {
   if opens > 0 { :opens_in(opens) } else if closes >= 0 { :closes_in(closes) } else { :closed }
 }
 
+// Whether the carrier is at a box where a swap would deliver its parcel or take a wrong one back.
+pub spec fn is_swap_useful(game: Game) -> Bool {
+  game.route.box_in_reach(game.carrier.at.cell()) is some(box)
+    and (game.mail.has_in_hand(box) or game.mail.has_stray_in(box))
+}
+
+// The box's own parcel has to be taken in hand first, if it's in the satchel.
+pub spec fn is_time_to_swap(game: Game) -> Bool {
+  game.box_in_reach() is some(box)
+    and if game.mail.satchel.has(:parcel(box)) {
+      game.mail.has_in_hand(box)
+    } else {
+      game.mail.has_stray_in(box)
+    }
+}
+
 pub fn hint(game: Game) -> Text {
+  claim result.contains("Enter") == is_time_to_swap(game)
+
   match game.carrier.stance {
     :aboard(astern) => hint_aboard(game, is_at_bow: astern == 0)
     :swimming(_) => "Hold on. The crew is fishing you out."
@@ -57,6 +75,8 @@ pub fn hint(game: Game) -> Text {
 }
 
 fn hint_aboard(game: Game, is_at_bow: Bool) -> Text {
+  claim not result.contains("Enter")
+
   due = houses_due(game)
   first = due.first() else return "That was the last pier. Enjoy the ride in."
   is_packed =
@@ -80,16 +100,9 @@ fn errand_at(box: HouseId, mail: Mail) -> Errand? {
   :take_back(try mail.stray_in(box))
 }
 
-// Only the prover uses this. After a swap that's advised, the box holds nobody else's mail.
-pub fn advised_swap_is_safe(box: HouseId, take mail: Mail) -> Bool {
-  claim result
-
-  if errand_at(box, mail) is none | some(:take_in_hand) { return true }
-  _ = mail.swap(box)
-  mail.posted.all(each => each.box != box or each.letter == :parcel(box))
-}
-
 fn hint_at_box(game: Game) -> Text? {
+  claim (result is some(text) and text.contains("Enter")) == is_time_to_swap(game)
+
   box = try game.box_in_reach()
   match try errand_at(box, game.mail) {
     :deliver => "Enter swaps the mail."
@@ -160,6 +173,8 @@ fn by_lane(game: Game, hint_on_lane: Str) -> Text {
 }
 
 fn missed_hint(game: Game) -> Text {
+  claim not result.contains("Enter")
+
   pier = next_pier(game)
   has_lane = game.route.piers.any(
     other => pier is some(here) and other.stop == here.stop and other.area.left > here.area.left
@@ -178,6 +193,8 @@ fn is_beside_stray(game: Game, box: HouseId) -> Bool {
 }
 
 pub fn describe(news: News, game: Game) -> Text? {
+  claim if result is some(text) and text.contains("Enter") { is_swap_useful(game) }
+
   match news {
     :moved(:landed) => none
     :moved(:boarded) => "Safe aboard!"

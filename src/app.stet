@@ -33,20 +33,52 @@ fn on_route(number: RouteNumber, pace: Pace, screen: Screen) -> App {
 pub fn App.cast_off(edit self, pace: Pace) { self = on_route(@game.route.number, pace, :playing) }
 
 pub fn App.pause(edit self) {
+  claim @game == old @game
+
   if @screen is :playing { @screen = :paused }
 }
 
 pub fn App.resume(edit self) {
+  claim @game == old @game
+
   if @screen is :paused { @screen = :playing }
 }
 
+spec fn nothing_misdelivered(earlier: Game, now: Game) -> Bool {
+  every each in now.mail.posted {
+    each.letter == :parcel(each.box) or earlier.mail.posted.has(each)
+  }
+}
+
 pub fn App.obey(edit self, command: Command) {
+  // During a run, each command reaches the game once. None holds the boat back.
+  claim Game.obey.calls.size == if old @screen is :playing { 1 } else { 0 }
+  claim before Game.obey(_, given) { given == command }
+  claim @screen == old @screen and @game.ticks == old @game.ticks
+
+  // Pressing Enter when the hint or the news offers it never puts a parcel in the wrong box.
+  claim if (old self).line() returns text and text.contains("Enter") {
+    nothing_misdelivered(old @game, @game)
+  }
+
+  claim if (old self).fresh_news() returns some(text) and text.contains("Enter") {
+    nothing_misdelivered(old @game, @game)
+  }
+
   if @screen is not :playing { return }
   news = @game.obey(command)
   announce(edit @notice, news, @game)
 }
 
 pub fn App.tick(edit self) {
+  // A run goes on a tick at a time, until it's over. On any other screen, nothing moves.
+  claim if old @screen is :playing {
+    @game.ticks == old @game.ticks + 1
+      and @screen == if @game.is_over() { Screen.report } else { :playing }
+  } else {
+    self == old self
+  }
+
   if @screen is not :playing { return }
   news = @game.tick()
   announce(edit @notice, news, @game)

@@ -142,6 +142,13 @@ pub fn Game.obey(edit self, command: Command) -> News? {
       })
   }
 
+  // If it delivers or takes a parcel back, it leaves nobody else's mail there.
+  claim if command is :swap
+      and (old self).box_in_reach() is some(box)
+      and ((old @mail).has_in_hand(box) or (old @mail).has_stray_in(box)) {
+    @mail.holds_only_its_own(box)
+  }
+
   // No other box is touched.
   claim every each: Posted {
     (old self).box_in_reach() == some(each.box)

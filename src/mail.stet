@@ -78,8 +78,14 @@ pub spec fn Mail.has_stray_in(self, box: HouseId) -> Bool {
   any each in @posted { each.box == box and each.letter is :parcel(to) and to != box }
 }
 
+pub spec fn Mail.holds_only_its_own(self, box: HouseId) -> Bool {
+  every each in @posted { each.box != box or each.letter == :parcel(box) }
+}
+
 // Returns whose parcel was left in this box by mistake.
 pub fn Mail.stray_in(self, box: HouseId) -> HouseId? {
+  claim (result is not none) == @has_stray_in(box)
+
   stray =
     try @posted.first_where(each => each.box == box and each.letter is :parcel(to) and to != box)
   if stray.letter is :parcel(to) { to } else { none }
@@ -109,6 +115,8 @@ pub fn Mail.outgoing_total(self) -> Int { @manifest.count(letter => letter is :o
 
 // The houses whose parcels are in the satchel. The first is in hand, and goes in the next box.
 pub fn Mail.carried(self) -> List<HouseId> {
+  claim every house: HouseId { (result.first() == some(house)) == @has_in_hand(house) }
+
   @satchel.filter_map(letter => if letter is :parcel(to) { some(to) } else { none })
 }
 
@@ -176,6 +184,9 @@ pub fn Mail.swap(edit self, box: HouseId) -> Letter? {
         and every letter in old @satchel { letter == :parcel(box) or @satchel.has(letter) }
     }
   }
+
+  // A swap that delivers, or that takes a parcel back, leaves nobody else's mail in the box.
+  claim if (old self).has_in_hand(box) or (old self).has_stray_in(box) { @holds_only_its_own(box) }
 
   in_hand = @satchel.find_where(each => each is :parcel(_))
   takes_only_its_own = @is_delivered(box) or @stray_in(box) is not none

@@ -69,6 +69,9 @@ pub type Route {
     every west in 0..east { @houses[west].box.column + 40 <= @houses[east].box.column }
   }
 
+  // No name could be read as an offer of that key.
+  claim every house in @houses { not house.name.contains("Enter") }
+
   // A pier leads to its own house's box.
   claim every pier in @piers {
     pier.house < @houses.size
@@ -123,6 +126,8 @@ pub fn Route.new(number: RouteNumber) -> Route {
 }
 
 fn Route.unused_name(self, edit rng: random.Rng) -> Text {
+  claim names.has(result)
+
   unused = names.filter(name => not @houses.any(house => house.name == name))
   rng.choice(unused) else panic("there are more names than houses")
 }

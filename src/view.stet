@@ -38,6 +38,8 @@ pub fn any_route_number() -> RouteNumber { 1 + Random.below(9999) }
 // This runs again after every key or timer, so the state changes only inside handlers.
 pub fn show(edit app: App) {
   ui.with_size((columns, rows) => {
+    claim if columns >= 80 and rows >= 24 and old app.screen is :playing { play called }
+
     if columns < min_columns or rows < min_rows {
       ui.text(
         "The lake needs a window of {min_columns} by {min_rows}. Enlarge it, or press q to quit."
@@ -100,6 +102,14 @@ fn title(edit app: App) {
 }
 
 fn play(edit app: App) {
+  proved require app.screen is :playing
+
+  // Whatever is pressed, the timer is asked, and each of its beats is one tick, short of a pause.
+  claim ui.every.calls.size == 1
+  claim before ui.every(name, period) { name == "tick" and period == 50ms }
+  claim app.screen is :paused
+    or app.game.ticks == old app.game.ticks + if ui.every returned true { 1 } else { 0 }
+
   lake_with_panels(app)
   for (key, command) in commands {
     if ui.is_pressed(key) { app.obey(command) }
