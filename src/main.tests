@@ -2,6 +2,7 @@
 import sockets { FakeSignals }
 import system { FakeEnv, FakeLog, FakeStdin, FakeStdout }
 import unix { FakeTerminal }
+import extra/tui
 
 with Env = FakeEnv.new(),
   Log = FakeLog.new(),
@@ -17,6 +18,22 @@ test "q quits, and the terminal is put back" {
   Stdin.after(2s, "q")
   expect main() == 0 and Terminal.mode is :normal
   expect Stdout.out.contains("THE MAIL BOAT JUMPER")
+}
+
+// Returns what the terminal showed just before it was put back.
+fn last_screen() -> Text {
+  var screen = tui.Pane.new(80, 24, 0)
+  _ = screen.push(Stdout.out.cut_bytes("\x1b[?1049l").0)
+  screen.frame(0).text()
+}
+
+test "with Space held down, a jump and a swim still take 3.1 seconds" {
+  run_as_written()  // If the q were lost, the program would rightly keep running.
+  (held_ms, times_fished_out) = each((3080, 0), (3120, 1))
+  Stdin.after(1s, "3")
+  for ms in 10..held_ms by 10 { Stdin.after(1s + Duration.from_ms(ms), " ") }
+  Stdin.after(1s + Duration.from_ms(held_ms), "q")
+  expect main() == 0 and last_screen().contains("Fished out {times_fished_out}")
 }
 
 test "Ctrl-C isn't a success" {

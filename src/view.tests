@@ -72,6 +72,19 @@ test "at a box, the screen names the key for its parcel, and whose parcel was ta
   expect player.screen().contains("Satchel: [Ito] Lindgren Wrigley +1 out")
 }
 
+test "a key that's held down neither slows the boat nor hurries it" {
+  var player = after_pressing("2")
+  key = each(" ", "\r", "1", "\x1b[A", "\x1b[B", "\x1b[C", "\x1b[D", "r", "n", "x")
+
+  // It repeats faster than the timer, at the same moments, or more slowly.
+  repeat_ms = each(5, 30, 50, 70)
+  for ms in 5..=1000 by 5 {
+    player.session.advance(5ms)
+    player.press(if ms % repeat_ms == 0 { key } else { "" })
+    expect player.app.game.ticks == ms / 50
+  }
+}
+
 test "a pause holds everything, and takes no commands" {
   var player = after_pressing("2p")
   player.press(" 1")

@@ -13,6 +13,16 @@ fn wait_for(terminal: net.Conn, edit screen: tui.Pane, text: Str) {
   }
 }
 
+// Presses a key again as soon as anything is drawn, so that the program always has one to answer.
+fn hold_while_showing(terminal: net.Conn, edit screen: tui.Pane, key: Str, text: Str) {
+  started = Clock.monotonic()
+  while screen.frame(0).text().contains(text) {
+    if Clock.monotonic() - started > 30s { panic("with {key} held down, it still shows {text}") }
+    terminal.add(key.bytes)
+    _ = screen.push(tasks.limit_waits(10s, () => terminal.next()) else panic("it ended early"))
+  }
+}
+
 fn main() {
   program = settings.program("PROGRAM") else panic("PROGRAM isn't set")
   options = exec.Start {
@@ -31,6 +41,11 @@ fn main() {
   // Casts off, and jumps long before the first pier.
   terminal.add("3 ".bytes)
   wait_for(terminal, edit screen, "(@)")
+
+  // Once aboard, this key packs and unpacks a parcel, so each press is answered at once. The news
+  // of the rescue fades only if the timer still beats.
+  wait_for(terminal, edit screen, "The satchel stayed dry.")
+  hold_while_showing(terminal, edit screen, "1", "The satchel stayed dry.")
   terminal.add("q".bytes)
 
   // Read to the end, since it can't end while the terminal's buffer is full.
