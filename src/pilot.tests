@@ -14,19 +14,20 @@ pub data Pilot {
 }
 
 fn house_ahead(game: Game) -> HouseId? {
+  bow = game.boat().bow.cell()
   HouseId.of(
     try game.route.houses.find_where(
-      house => not house.is_lighthouse and house.box.column > game.boat().bow.cell().column
+      house => not house.is_lighthouse and house.box.column > bow.column
     )
   )
 }
 
 fn Pilot.on_deck(self, game: Game) -> Command? {
   next = try house_ahead(game)
+  to_pack = next + game.mail.carried().size
   for hole in 0..10 {
     house = game.route.rack[hole]
-    is_due = house == next + game.mail.carried().size
-      and game.route.houses[house].stop == game.route.houses[next].stop
+    is_due = house == to_pack and game.route.houses[house].stop == game.route.houses[next].stop
     if is_due and (@stays_ashore or house == next) { return :pick(hole) }
   }
 

@@ -6,6 +6,9 @@ import ./space { Area, Cell }
 
 pub type RouteNumber = Int where it >= 1
 
+// Four digits are easy to remember, and to pass on to a rival. A player may ask for a higher route.
+pub const last_drawn_route = 9999
+
 // The rows of the shore, from north to south.
 pub const box_row = 3
 pub const lane_row = 4

@@ -6,7 +6,7 @@ import ./app { App }
 import ./boat { Pace }
 import ./game { Command }
 import ./panels
-import ./route { RouteNumber }
+import ./route { RouteNumber, last_drawn_route }
 import ./scene
 import ./space { ticks_per_second }
 
@@ -32,8 +32,12 @@ const banner: [Str] = [
 
 const heading_style = Style { color: :yellow, bold: true }
 
-// Four digits are easy to remember, and to pass on to a rival.
-pub fn any_route_number() -> RouteNumber { 1 + Random.below(9999) }
+pub fn any_route_number() -> RouteNumber {
+  // The tests play every one of these.
+  claim result <= last_drawn_route
+
+  1 + Random.below(last_drawn_route)
+}
 
 // This runs again after every key or timer, so the state changes only inside handlers.
 pub fn show(edit app: App) {

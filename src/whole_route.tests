@@ -2,7 +2,7 @@
 import ./boat { Pace }
 import ./game { Command, Game }
 import ./pilot { Pilot }
-import ./route { RouteNumber }
+import ./route { RouteNumber, last_drawn_route }
 
 // Returns the letters delivered, the letters collected and the times fished out.
 fn tally(number: RouteNumber, pace: Pace, take pilot: Pilot) -> (Int, Int, Int) {
@@ -15,9 +15,15 @@ fn tally(number: RouteNumber, pace: Pace, take pilot: Pilot) -> (Int, Int, Int) 
   (game.mail.delivered(), game.mail.collected(), game.times_fished_out)
 }
 
-test "a route can be finished dry, with all of its mail, at every pace" {
-  expect tally(each(1..=60), each(Pace.all), Pilot {}) == (10, 7, 0)
+test "every route that the game draws can be finished dry, with all of its mail, at every pace" {
+  expect tally(each(1..=last_drawn_route), each(Pace.all), Pilot {}) == (10, 7, 0)
 }
+
+test "so can a route that has to be asked for by its number" (number: RouteNumber, pace: Pace) {
+  expect tally(number, pace, Pilot {}) == (10, 7, 0)
+}
+
+expect tally(Int.max_value(), each(Pace.all), Pilot {}) == (10, 7, 0)
 
 test "going back to the boat at every pier misses both lighthouses" {
   (delivered, _, fished_out) = tally(each(1..=5), :weekday, Pilot { stays_ashore: false })
