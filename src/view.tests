@@ -1,3 +1,4 @@
+import ./carrier { Heading }
 import ./pilot { Pilot }
 
 // A Session runs the view with no terminal.
@@ -54,8 +55,24 @@ test "the keys make a delivery" {
   player.press(" ")
   player.wait(12)
   expect player.app.game.mail.delivered() == 1 and player.app.game.mail.collected() == 1
-  expect player.screen().contains("[✓]")
+  expect player.screen().contains("[✓]") and not player.screen().contains("[✓]►")
   expect player.screen().contains("Delivered 1/10   Collected 1/7   Fished out 0")
+}
+
+test "each arrow steers its own way" {
+  var player = after_pressing("2 ")
+  (key, heading) = each(("A", Heading.north), ("B", :south), ("C", :east), ("D", :west))
+  player.press("\x1b[{key}")
+  expect player.app.game.carrier.next_turn == some(heading)
+}
+
+test "the key beside a name in the rack packs that parcel" {
+  var player = after_pressing("2")
+  name = copy player.app.game.route.houses[each(0..10)].name
+  rack = player.screen().lines()[21..23].join("\n")
+  key = rack.cut_text(name).0.trim().last_bytes(1)
+  player.press(key)
+  expect player.screen().contains("Satchel: [{name}]")
 }
 
 test "at a box, the screen names the key for its parcel, and whose parcel was taken back" {
@@ -96,6 +113,14 @@ test "a pause holds everything, and takes no commands" {
   expect player.app.game.ticks == 10
 }
 
+test "Esc pauses, and carries on" {
+  var player = after_pressing("2")
+  player.session.send_event(:key(:escape, :plain))
+  expect player.screen().contains("Paused")
+  player.session.send_event(:key(:escape, :plain))
+  expect not player.screen().contains("Paused") and player.app.screen is :playing
+}
+
 test "a window that's too small pauses the run" {
   var player = after_pressing("2")
   player.session.resize(each((79, 24), (80, 23), (1, 1)))
@@ -114,6 +139,29 @@ test "the route ends with its three counts, and can be run again" {
   player.press("r")
   expect player.app.screen is :playing and player.app.game.ticks == 0
   expect player.app.game.pace is :express and player.app.game.route.number == 1
+}
+
+test "the three counts are each shown in their own place, during a run and after it" {
+  // The run begins with a swim. Going back to the boat misses both lighthouses, and their letters.
+  (stays_ashore, delivered, collected, verdict) = each(
+    (true, 10, 7, "The mail got through, if a little damp."),
+    (false, 8, 5, "A fair day's work."),
+  )
+
+  var player = after_pressing("2 "), pilot = Pilot { stays_ashore }
+  while player.app.game.mail.delivered() < delivered or not player.app.game.carrier.is_aboard() {
+    expect player.app.screen is :playing
+    if pilot.command(player.app.game) is some(command) { player.app.obey(command) }
+    player.app.tick()
+  }
+
+  expect player.screen()
+    .contains("Delivered {delivered}/10   Collected {collected}/7   Fished out 1")
+  while player.app.screen is :playing { player.app.tick() }
+  screen = player.screen()
+  expect screen.contains("Letters delivered    {delivered} of 10")
+  expect screen.contains("Outgoing collected   {collected} of 7")
+  expect screen.contains("Times fished out     1") and screen.contains(verdict)
 }
 
 test "n goes back to the title with a fresh run" {
