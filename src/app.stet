@@ -34,12 +34,14 @@ pub fn App.cast_off(edit self, pace: Pace) { self = on_route(@game.route.number,
 
 pub fn App.pause(edit self) {
   claim @game == old @game
+  claim @screen == if old @screen is :playing { Screen.paused } else { old @screen }
 
   if @screen is :playing { @screen = :paused }
 }
 
 pub fn App.resume(edit self) {
   claim @game == old @game
+  claim @screen == if old @screen is :paused { Screen.playing } else { old @screen }
 
   if @screen is :paused { @screen = :playing }
 }

@@ -104,6 +104,12 @@ test "a leap into a house is refused" {
   expect trial.carrier.stance is :running
 }
 
+test "a leap off the side of a pier isn't refused" {
+  var trial = on_foot(60, 8, each(:west, :east))
+  trial.jump()
+  expect trial.wait(12) == [Event.splashed]
+}
+
 test "a jump from the bow never comes down in the brush of a headland" {
   pace = each(boat.Pace.all)
   for distance in 0..shore.course.distance_to(shore.finish_column) by 5 {

@@ -149,6 +149,12 @@ pub fn Game.obey(edit self, command: Command) -> News? {
     @mail.holds_only_its_own(box)
   }
 
+  // The news of a delivery is true.
+  claim every house: HouseId {
+    (result == some(News.delivered(house)))
+      == (@mail.is_delivered(house) and not (old @mail).is_delivered(house))
+  }
+
   // No other box is touched.
   claim every each: Posted {
     (old self).box_in_reach() == some(each.box)

@@ -71,6 +71,12 @@ test "a carrier who stays ashore is left behind with the outgoing mail" {
   expect (game.mail.delivered(), game.mail.collected(), game.times_fished_out) == (1, 0, 0)
 }
 
+test "the route ends when the bow reaches the post office" {
+  var game = Game.new(1, each(Pace.all))
+  while not game.is_over() { _ = game.tick() }
+  expect game.boat().bow.cell().column == game.route.finish_column
+}
+
 test "a jump at the finish line is still counted" {
   var game = Game.new(1, :express)
   finish = game.route.course.distance_to(game.route.finish_column)
@@ -99,6 +105,14 @@ test "a sleeping dog trips the carrier once, and then keeps out of the way" {
   expect game.wait(20).is_empty() and game.box_in_reach() == some(1)
   _ = game.obey(:steer(:south))
   expect game.wait(40).is_empty() and game.carrier.at.cell().row == 11
+}
+
+test "a trip costs 0.8 seconds" {
+  var game = nearing_a_dog()
+  while game.tick() is not some(:tripped) {}
+  tripped_at = game.carrier.at
+  expect game.wait(16).is_empty() and game.carrier.at == tripped_at
+  expect game.wait(1).is_empty() and game.carrier.at != tripped_at
 }
 
 test "a leap clears a dog and leaves it asleep" {
