@@ -188,6 +188,12 @@ pub fn Mail.swap(edit self, box: HouseId) -> Letter? {
   // A swap that delivers, or that takes a parcel back, leaves nobody else's mail in the box.
   claim if (old self).has_in_hand(box) or (old self).has_stray_in(box) { @holds_only_its_own(box) }
 
+  // What's returned has moved from the satchel to this box.
+  claim if result is some(letter) {
+    @posted.has(Posted { letter, box }) and not (old @posted).has(Posted { letter, box })
+  }
+
+  proof posted_letters_are_not_carried(self)
   in_hand = @satchel.find_where(each => each is :parcel(_))
   takes_only_its_own = @is_delivered(box) or @stray_in(box) is not none
   while @posted.find_where(each => each.box == box and each.letter != :parcel(box)) is some(at) {

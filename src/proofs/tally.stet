@@ -40,3 +40,7 @@ proof fn each_parcel_scores_once(mail: Mail) {
       <= mail.posted.count(each => each.letter == :parcel(house))
   }
 }
+
+proof fn posted_letters_are_not_carried(mail: Mail) {
+  claim every each in mail.posted { not mail.satchel.has(each.letter) }
+}
