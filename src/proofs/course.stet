@@ -39,6 +39,7 @@ proof fn slopes_never_overlap(course: Course, count: Int, from: Int, to: Int) {
 }
 
 // Dividing a keel by its length, with both rounded down, leaves it very nearly a thousand long.
+// 1560 is three fifths of the boat's length, which is the least that a keel reaches to the east.
 proof fn scales_to_a_thousand(x: Int, y: Int, length: Int) {
   require length >= 0, length * length <= x * x + y * y < (length + 1) * (length + 1)
   claim if x >= 1560 {
@@ -49,29 +50,25 @@ proof fn scales_to_a_thousand(x: Int, y: Int, length: Int) {
   }
 
   if x >= 1560 {
-    prove x * x + y * y >= 1560 * 1560
     prove length >= 1560
     side = max(y, -y)
     east = x * 1000 / length
     south = side * 1000 / length
-    prove side * side == y * y
-    prove south == y * 1000 / length or south == -(y * 1000 / length)
     prove south * south == (y * 1000 / length) * (y * 1000 / length)
     quotient_squared(x * 1000, length)
     quotient_squared(side * 1000, length)
+
+    // The exact heading lies between the rounded one and one that's a unit longer each way.
     square = length * length
     low = east * east + south * south
     high = (east + 1) * (east + 1) + (south + 1) * (south + 1)
     prove low * square <= 1_000_000 * (x * x + y * y)
     prove 1_000_000 * (length + 1) * (length + 1) <= 1001 * 1001 * square
-    prove low * square <= 1001 * 1001 * square
-    prove low <= 1001 * 1001
-    prove high * square >= 1_000_000 * square
     prove high >= 1_000_000
-    prove east + south <= 1500
   }
 }
 
+// All that turns the heading away from the keel is what the two divisions drop.
 proof fn keeps_its_direction(x: Int, y: Int, length: Int) {
   claim if x >= 0 and length > 0 {
     spec skew = (x * 1000 / length) * y - (y * 1000 / length) * x
@@ -81,11 +78,7 @@ proof fn keeps_its_direction(x: Int, y: Int, length: Int) {
   if x >= 0 and length > 0 {
     skew = (x * 1000 / length) * y - (y * 1000 / length) * x
     (lost_x, lost_y) = (x * 1000 % length, y * 1000 % length)
-    side = max(y, -y)
     prove skew * length == lost_y * x - lost_x * y
-    prove -length * x <= lost_y * x <= length * x
-    prove -length * side <= lost_x * y <= length * side
-    prove -(x + side) * length <= skew * length <= (x + side) * length
   }
 }
 
@@ -94,13 +87,4 @@ proof fn quotient_squared(n: Int, divisor: Int) {
 
   spec q = n / divisor
   claim q >= 0 and q * q * (divisor * divisor) <= n * n <= (q + 1) * (q + 1) * (divisor * divisor)
-
-  prove 0 <= q * divisor <= n <= (q + 1) * divisor
-  square_grows(q * divisor, n)
-  square_grows(n, (q + 1) * divisor)
-}
-
-proof fn square_grows(a: Int, b: Int) {
-  require 0 <= a <= b
-  claim a * a <= b * b
 }
