@@ -28,21 +28,40 @@ Choose a pace on the title screen. The Sunday cruise is the slowest, and marks w
 - At a headland, pack all three parcels and stay ashore. The lighthouse has no pier, and the lane is quicker than the boat's way around.
 
 ## What's proved
-- Every tick of a run takes the boat the same distance along its course, and no command moves it or holds it back.
-- A jump from the bow starts with the boat's velocity plus a spring towards the shore, and nothing changes that velocity in the air.
-- A jump ends aboard exactly when the deck covers that spot after the boat has moved on that tick. It ends in a swim exactly when there's neither deck nor footing. When the boat is running straight past the piers, the deck covers three rows from the bow to the stern, and nothing behind the stern.
+**The boat**
+- Every tick of a run takes the boat the same distance along its course, and no command moves it or holds it back. Its bow moves by exactly its velocity, and at least three fifths of its speed is always to the east.
+- The hull lies along the line from where the bow was a boat's length ago, and keeps its size in a turn to within 0.2%.
+- At any heading the deck is the hull's outline, measured between whole tiles, to within a fiftieth of one. When the boat is running straight past the piers, the deck covers three rows from the bow to the stern, and nothing behind the stern.
+
+**Jumps and swims**
+- A jump from the bow starts with the boat's velocity plus a spring towards the shore, and nothing changes that velocity in the air. Only the player starts a jump, and each lasts 12 ticks, which is 0.6 seconds.
+- A jump ends aboard exactly when the deck covers that spot after the boat has moved on that tick. It ends in a swim exactly when there's neither deck nor footing, and only piers and lanes are footing.
+- The only way off the boat is a jump from the bow. The only ways aboard are to land on the deck and to be fished out.
+- A swim begins only where there's no footing, and lasts 50 ticks. Every swim ends aboard and is counted once, and nothing else is counted. The route doesn't end during a jump or a swim.
+
+**The mail**
 - Every letter is in exactly one place: aboard, in the satchel or in a box.
-- The score is the number of parcels in their own boxes. A parcel gets there only from the satchel, while that box is in reach, and is never taken out again.
-- A parcel in the wrong box comes back to the satchel with one swap there. Nothing else leaves the satchel in that swap, except that box's own parcel.
-- When the advice at a box is to deliver or to take a parcel back, a swap leaves nobody else's mail in that box. That the words on the screen follow that advice is only tested.
-- Every swim ends aboard and is counted once, and nothing else is counted.
+- The score is the number of houses that have their own parcels. A parcel gets there only from the satchel, while that box is in reach, and is never taken out again.
+- A box is in reach only on foot, and within three columns and two rows. A pier's box is reached from just its top plank and the lane above that, and a lighthouse's can be reached from the last two rows of its path.
+- Coming aboard, even from a swim, empties the satchel onto the boat. "Collected" is the number of houses whose outgoing letter is aboard, and changes only then.
+- The swap command takes out all that isn't addressed to the box in reach, delivers its parcel if that's in hand, and touches no other box. So a parcel in the wrong box comes back with one swap. Nothing else leaves the satchel in that swap, except that box's own parcel.
+
+**The words and the timer**
+- While the hint or the news has the word "Enter" in it, no command puts a letter in the wrong box.
+- The hint has that word exactly when a box is in reach and its parcel is in hand, or it holds someone else's and its own isn't in the satchel.
+- News never takes the hint's place while the carrier is running.
+- During a run in a large enough window, the view always asks for a 50 ms timer, and each beat is one tick, whatever is pressed short of a pause. Each command reaches the game once. A tick on any other screen moves nothing.
 
 ## What's only tested
-- The course itself: that the boat's velocity is how it really moves, the deck's outline in a turn, and that it clears the shore.
-- That routes can be finished dry and with all their mail. A scripted player does so on routes 1 to 60, at every pace.
-- The hints. The first arrow is tried from every spot on route 1's first headland, and every offer of Enter at its three boxes, with each order of packing. On drawn routes, a player who presses stray keys and then only obeys the hints gets back aboard, unless the boat has been missed.
-- Running, dogs, wet planks, which box is in reach, the keys, the timer and everything that's drawn.
-- That nothing panics. Arithmetic and indexes are checked at run time.
+The proofs begin at commands and timer beats, and end at numbers and lines of text. They say nothing of a call that panics.
+
+- Which key gives which command, and everything that's drawn, including that the hint, the news and the counts reach the screen.
+- That the terminal library runs the view and keeps the beat. Keys are held down against the timer in the view, in `main` and in the built game.
+- That routes can be finished dry and with all their mail. A scripted player does so on all 9999 that the game draws, at every pace. Higher numbers, which only `--route` gives, are sampled.
+- The shape of a detour, the boat's speed across the water there, and that it clears the shore.
+- The hints' arrows and keys. The first arrow is tried from every spot on route 1's first headland, and the keys at its three boxes, with each order of packing. On drawn routes, a player who presses stray keys and then only obeys the line that's shown, be it news or a hint, gets back aboard unless the boat has been missed or the route ends first.
+- Running, dogs, wet planks, packing, and where the route ends.
+- That nothing panics. Arithmetic, indexes and the rule that detours don't overlap are checked at run time.
 
 ## The code
-`src/game.stet` joins the rules in `mail`, `boat`, `route` and `carrier`, none of which knows about the screen. `scene` draws the lake, `advice` and `panels` make the text around it, and `app` and `view` have the screens and the keys.
+`src/game.stet` joins the rules in `mail`, `boat`, `route` and `carrier`, none of which knows about the screen. `scene` draws the lake, `advice` and `panels` make the text around it, and `app` and `view` have the screens and the keys. `src/proofs` has the lemmas that the claims in `boat` and `mail` need.
