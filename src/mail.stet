@@ -62,6 +62,10 @@ pub fn Mail.new(senders: [HouseId]) -> Mail {
 }
 
 pub fn Mail.is_delivered(self, house: HouseId) -> Bool {
+  // The claims about points all call this, so it has one of its own.
+  claim result
+    == @posted.any(each => each.box == house and each.letter is :parcel(to) and to == house)
+
   @posted.has(Posted { letter: :parcel(house), box: house })
 }
 
