@@ -64,7 +64,7 @@ fn App.follow(edit self, line: Text) {
     @obey(:swap)
   } else if line.bytes.first_where(byte => byte.is_digit()) is some(key) {
     @press(key - '0')
-  } else if line.starts_with("Space leaps") {
+  } else if line.contains("Space leaps") {
     @obey(:jump)
   } else if first_arrow(line) is some(heading) {
     @obey(:steer(heading))
@@ -240,6 +240,17 @@ test "the news stops offering Enter once the box is out of reach" {
   expect app.fresh_news() == "That isn't Baxter's!"
   app.run_to_row(:north, beach_row)
   expect app.fresh_news() == "That isn't Baxter's! Enter takes it back."
+}
+
+test "someone who misses the boat while facing a house is told how to get back aboard" {
+  // These houses have no lane to a later pier.
+  house: HouseId = each(0, 1, 4, 5, 8, 9)
+  var app = App.new(1), pilot = Pilot {}
+  app.cast_off(each(Pace.all))
+  while not app.game.mail.is_delivered(house) { app.tick_with(edit pilot) }
+  while not app.line().starts_with("Missed") { app.tick() }
+  app.follow_until(now => now.game.carrier.is_aboard())
+  expect app.game.times_fished_out == 1
 }
 
 // Tries every way of pressing Enter and the parcels' keys, up to `presses` of them in a row. What's
