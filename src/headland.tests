@@ -378,9 +378,14 @@ test "from every spot on a headland, the hint's first arrow gets the carrier mov
   }
 }
 
-// The hints have to get the carrier aboard, or else say that the boat has been missed. Short of a
-// swim, they have to deliver every parcel whose house is here or further along the lane.
+// The hints have to get the carrier aboard, by way of the lake if need be.
 fn check_way_back(take app: App) {
+  app.follow_until(now => now.game.carrier.is_aboard() or now.game.is_over())
+}
+
+// Short of a swim, the hints have to deliver every parcel whose house is here or further along the
+// lane, before they lead aboard or say that the boat has been missed.
+fn check_deliveries(take app: App) {
   before = copy app.game
   if not before.carrier.is_on_foot() { return }
   app.follow_until(
@@ -431,5 +436,6 @@ test "on any route, and after any stray keys, following the hints never leaves m
     app.tick()
     check_first_arrow(app.game)
     check_way_back(app)
+    check_deliveries(app)
   }
 }
