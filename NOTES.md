@@ -10,7 +10,7 @@
 7. Every route can be finished with all of its mail and without a swim.
 8. A parcel that I left in the wrong box comes back with one swap, and costs me no other.
 9. Pressing Enter when the game offers it never puts a parcel in the wrong box.
-10. Following the hint's arrows never leaves me stuck.
+10. Following the hint's arrows and keys never leaves me stuck, even once I've missed the boat.
 
 ## Other rules
 - Only deliveries are points. Outgoing mail is a count of its own, and a letter counts once it's aboard.

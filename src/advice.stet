@@ -138,10 +138,9 @@ fn hint_ashore(game: Game) -> Text {
     return by_lane(game, meet_the_boat)
   }
 
-  is_poised = cell.row >= pier_end_row and game.carrier.heading is :south
   match boarding_window(game) {
     some(:opens_in(_)) => "Wait for the boat, somewhere dry."
-    some(:closes_in(_)) if is_poised => "Space leaps for the deck!"
+    some(:closes_in(_)) if is_poised(game) => "Space leaps for the deck!"
     some(:closes_in(_)) => "↓ down the pier, and Space at its end!"
     some(:closed) | none => missed_hint(game)
   }
@@ -154,6 +153,11 @@ fn next_delivery(game: Game) -> House? {
   id = try houses_due(game)
     .first_where(each => carried.has(each) and column <= game.route.houses[each].reach.right)
   game.route.houses[id]
+}
+
+// Whether the carrier is at a pier's end, and facing the lake.
+fn is_poised(game: Game) -> Bool {
+  game.carrier.at.cell().row >= pier_end_row and game.carrier.heading is :south
 }
 
 // No arrow can turn back someone who has run down onto wet planks.
@@ -181,8 +185,10 @@ fn missed_hint(game: Game) -> Text {
   )
   if has_lane and not is_sliding_off(game) {
     by_lane(game, meet_the_boat)
+  } else if is_poised(game) {
+    "Missed it! Space leaps in. They'll fish you out."
   } else {
-    "Missed it! Leap in, and they'll fish you out."
+    "Missed it! ↓ down the pier, to be fished out."
   }
 }
 
