@@ -242,6 +242,15 @@ test "the news stops offering Enter once the box is out of reach" {
   expect app.fresh_news() == "That isn't Baxter's! Enter takes it back."
 }
 
+test "Enter takes a wrong parcel back as soon as the news says that it does" {
+  var app = at_baxters_box([0, 4])
+  app.obey(:swap)
+  expect app.line().starts_with("That isn't Baxter's!")
+  app.follow_until(now => now.line().contains("Enter"))
+  app.obey(:swap)
+  expect app.contents(baxter).is_empty()
+}
+
 test "someone who misses the boat while facing a house is told how to get back aboard" {
   // These houses have no lane to a later pier.
   house: HouseId = each(0, 1, 4, 5, 8, 9)
