@@ -52,19 +52,29 @@ spec fn nothing_misdelivered(earlier: Game, now: Game) -> Bool {
   }
 }
 
+// Whether the box in reach was due its parcel or held a wrong one, and that's been seen to.
+spec fn box_put_right(earlier: Game, now: Game) -> Bool {
+  earlier.box_in_reach() is some(box)
+    and now.mail.holds_only_its_own(box)
+    and (earlier.mail.has_stray_in(box)
+      or earlier.mail.has_in_hand(box) and now.mail.is_delivered(box))
+}
+
 pub fn App.obey(edit self, command: Command) {
   // During a run, each command reaches the game once. None holds the boat back.
   claim Game.obey.calls.size == if old @screen is :playing { 1 } else { 0 }
   claim before Game.obey(_, given) { given == command }
   claim @screen == old @screen and @game.ticks == old @game.ticks
 
-  // Pressing Enter when the hint or the news offers it never puts a parcel in the wrong box.
+  // Pressing Enter when the hint or the news offers it always works, and never puts a parcel in the
+  // wrong box.
+  spec is_enter = command is :swap and old @screen is :playing
   claim if (old self).line() returns text and text.contains("Enter") {
-    nothing_misdelivered(old @game, @game)
+    nothing_misdelivered(old @game, @game) and if is_enter { box_put_right(old @game, @game) }
   }
 
   claim if (old self).fresh_news() returns some(text) and text.contains("Enter") {
-    nothing_misdelivered(old @game, @game)
+    nothing_misdelivered(old @game, @game) and if is_enter { box_put_right(old @game, @game) }
   }
 
   if @screen is not :playing { return }
