@@ -9,7 +9,7 @@
 6. Each time I'm fished out is counted once, and nothing else is.
 7. Every route can be finished with all of its mail and without a swim.
 8. A parcel that I left in the wrong box comes back with one swap, and costs me no other.
-9. Pressing Enter when the game offers it never puts a parcel in the wrong box.
+9. Pressing Enter when the game offers it always works, and never puts a parcel in the wrong box.
 10. Following the hint's arrows and keys never leaves me stuck, even once I've missed the boat.
 
 ## Other rules
@@ -23,7 +23,7 @@
 - At a box, the hint offers Enter if its parcel is in hand, and names that parcel's key if it's elsewhere in the satchel. Failing that, it offers Enter to take back someone else's parcel, or gives the way onward.
 - On foot, a hint's first arrow gets the carrier on their way from that spot. Off the lane, when the way is by the lane, that's ↑. Someone who faces the boat at a pier's end is told only to leap, and someone sliding down wet planks is never told to turn back.
 - News stays up for 1.5 seconds, in place of the hint. As soon as the carrier runs, the hint comes back and the news moves to the last row, in place of the list of keys.
-- The news of a wrong delivery offers Enter only while the carrier is at that box. A swap takes 0.4 seconds, and Enter does nothing until it's over.
+- The news of a wrong delivery offers Enter only while the carrier is at that box. A swap takes 0.4 seconds, and Enter does nothing, and isn't offered, until it's over.
 - The hints lead to the next house whose parcel is in the satchel, and never back to one that's been passed.
 - Only the bow can be jumped from. The carrier walks there unprompted after coming aboard.
 - The carrier lands running. A turn that's asked for early waits until there's a way to take it, and a sideways turn at a run waits for the lane.

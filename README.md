@@ -47,7 +47,7 @@ Choose a pace on the title screen. The Sunday cruise is the slowest, and marks w
 - The swap command takes out all that isn't addressed to the box in reach, delivers its parcel if that's in hand, and touches no other box. So a parcel in the wrong box comes back with one swap. Nothing else leaves the satchel in that swap, except that box's own parcel.
 
 **The words and the timer**
-- While the hint or the news has the word "Enter" in it, no command puts a letter in the wrong box.
+- While the hint or the news has the word "Enter" in it, the swap command delivers a parcel or takes a wrong one back, and no command puts a letter in the wrong box.
 - The hint has that word exactly when a box is in reach and its parcel is in hand, or it holds someone else's and its own isn't in the satchel.
 - News never takes the hint's place while the carrier is running.
 - During a run in a large enough window, the view always asks for a 50 ms timer, and each beat is one tick, whatever is pressed short of a pause. Each command reaches the game once. A tick on any other screen moves nothing.

@@ -48,8 +48,7 @@ pub fn boarding_window(game: Game) -> Window? {
 
 // Whether the carrier is at a box where a swap would deliver its parcel or take a wrong one back.
 pub spec fn is_swap_useful(game: Game) -> Bool {
-  game.route.box_in_reach(game.carrier.at.cell()) is some(box)
-    and (game.mail.has_in_hand(box) or game.mail.has_stray_in(box))
+  game.box_in_reach() is some(box) and (game.mail.has_in_hand(box) or game.mail.has_stray_in(box))
 }
 
 // The box's own parcel has to be taken in hand first, if it's in the satchel.
@@ -192,10 +191,8 @@ fn missed_hint(game: Game) -> Text {
   }
 }
 
-// This goes by the place alone, since the news breaks while the carrier is still busy swapping.
-fn is_beside_stray(game: Game, box: HouseId) -> Bool {
-  game.route.box_in_reach(game.carrier.at.cell()) == some(box)
-    and game.mail.stray_in(box) is not none
+fn can_take_back(game: Game, box: HouseId) -> Bool {
+  game.box_in_reach() == some(box) and game.mail.stray_in(box) is not none
 }
 
 pub fn describe(news: News, game: Game) -> Text? {
@@ -209,7 +206,7 @@ pub fn describe(news: News, game: Game) -> Text? {
     :tripped => "WOOF! Space hops over a sleeping dog."
     :satchel_full => "The satchel is full. Press a number again to unpack."
     :delivered(house) => "Delivered to {game.route.houses[house].name}!"
-    :misdelivered(house) if is_beside_stray(game, house) =>
+    :misdelivered(house) if can_take_back(game, house) =>
       "That isn't {game.route.houses[house].name}'s! Enter takes it back."
     :misdelivered(house) => "That isn't {game.route.houses[house].name}'s!"
     :taken_back(whose) => "Took back {game.route.houses[whose].name}'s parcel."
