@@ -59,6 +59,31 @@ test "the keys make a delivery" {
   expect player.screen().contains("Delivered 1/10   Collected 1/7   Fished out 0")
 }
 
+test "a leap that's just in time isn't called a miss on its way to the deck" {
+  var player = after_pressing("2")
+  player.wait(228)
+  player.press(" ")
+  player.wait(40)
+  player.press("\x1b[B")
+  player.wait(62)
+  expect player.screen().contains("Space leaps for the deck!")
+  player.press(" ")
+  for _ in 0..12 {
+    expect not player.screen().contains("Missed it!")
+    expect not player.screen().contains("The stern has passed")
+    player.wait(1)
+  }
+
+  expect player.screen().contains("Safe aboard!")
+}
+
+test "a jump into the lake isn't promised a landing" {
+  var player = after_pressing("2 ")
+  expect not player.screen().contains("You'll land running")
+  player.wait(12)
+  expect player.screen().contains("SPLASH!")
+}
+
 test "each arrow steers its own way" {
   var player = after_pressing("2 ")
   (key, heading) = each(("A", Heading.north), ("B", :south), ("C", :east), ("D", :west))
