@@ -41,6 +41,41 @@ test "while the countdown runs, a leap from the end of the pier finds the deck" 
   )
 }
 
+// Sees a jump through, and checks all that's said on the way against how it ends.
+fn check_flight(take game: Game) {
+  var said = List<(Text, Window?)>()
+  while game.carrier.stance is :airborne(_, _) {
+    said.push((hint(game), boarding_window(game)))
+    _ = game.tick()
+  }
+
+  for (text, window) in said {
+    if game.carrier.is_aboard() {
+      expect not text.contains("Missed") and window != some(:closed)
+    }
+
+    if text.contains("land running") { expect game.carrier.stance is :running }
+    if text.contains("skid") { expect game.carrier.stance is :skidding(_, _) }
+
+    // Directions are no use to someone who won't come down ashore, and Space does nothing in the
+    // air.
+    if text.chars.any(char => char is '↑' | '↓' | '→') {
+      expect game.carrier.stance is not :aboard(_) | :swimming(_)
+    }
+
+    expect not text.contains("Space leaps") and text.char_count() <= 52
+  }
+}
+
+test "whenever Space is pressed, what's said in the air is true of where the jump ends" {
+  pilot = Pilot { stays_ashore: each(true, false), hesitation: each(0, 30, 200) }
+  _ = play(each(Pace.all), pilot, game => {
+    var jumped = copy game
+    _ = jumped.obey(:jump)
+    check_flight(jumped)
+  })
+}
+
 test "a hint fits beside the countdown" {
   _ = play(:express, Pilot { stays_ashore: each(true, false), hesitation: each(0, 200) }, game => {
     expect hint(game).char_count() <= 52
