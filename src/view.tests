@@ -63,9 +63,9 @@ test "a leap that's just in time isn't called a miss on its way to the deck" {
   var player = after_pressing("2")
   player.wait(228)
   player.press(" ")
-  player.wait(40)
+  player.wait(50)
   player.press("\x1b[B")
-  player.wait(62)
+  player.wait(50)
   expect player.screen().contains("Space leaps for the deck!")
   player.press(" ")
   for _ in 0..12 {
