@@ -3,7 +3,7 @@ import ./boat { bow_to_stern }
 import ./carrier { landing_from, leap_ticks }
 import ./game { Game, News }
 import ./mail { HouseId, Mail }
-import ./route { House, Pier, lane_row, pier_end_row }
+import ./route { Ground, House, Pier, lane_row, pier_end_row }
 
 // The keys for the rack's pigeonholes, in the order that they're on a keyboard.
 pub const pigeonhole_keys = "1234567890"
@@ -33,11 +33,18 @@ pub fn houses_due(game: Game) -> List<HouseId> {
   due
 }
 
+// Returns what a jump that's under way will come down on. The deck counts as water.
+fn ground_at_landing(game: Game) -> Ground? {
+  :airborne(velocity, ticks_left) = game.carrier.stance else return none
+  game.route.ground_at(game.carrier.at.plus(velocity.times(ticks_left)).cell())
+}
+
 // When a leap from the pier would meet the boat, in ticks from now.
 pub type Window = opens_in(Int) | closes_in(Int) | closed
 
 pub fn boarding_window(game: Game) -> Window? {
   if game.carrier.stance is :aboard(_) | :swimming(_) { return none }
+  if ground_at_landing(game) is some(:water) { return none }
   pier = try next_pier(game)
   column = max(pier.area.left, game.carrier.at.cell().column)
   to_bow = game.route.course.distance_to(column) - game.distance()
@@ -67,8 +74,16 @@ pub fn hint(game: Game) -> Text {
   match game.carrier.stance {
     :aboard(astern) => hint_aboard(game, is_at_bow: astern == 0)
     :swimming(_) => "Hold on. The crew is fishing you out."
-    :airborne(velocity, _) if velocity.x > 0 and velocity.y < 0 =>
-      "You'll land running. Watch for dogs."
+    :airborne(velocity, _) => hint_in_the_air(game, is_from_bow: velocity.x > 0 and velocity.y < 0)
+    else => hint_ashore(game)
+  }
+}
+
+fn hint_in_the_air(game: Game, is_from_bow: Bool) -> Text {
+  match ground_at_landing(game) {
+    some(:water) => "Out over the water..."
+    some(:wet_planks) if is_from_bow => "Wet planks! You'll skid when you land."
+    _ if is_from_bow => "You'll land running. Watch for dogs."
     else => hint_ashore(game)
   }
 }
@@ -154,9 +169,11 @@ fn next_delivery(game: Game) -> House? {
   game.route.houses[id]
 }
 
-// Whether the carrier is at a pier's end, and facing the lake.
+// Whether the carrier is on foot at a pier's end, and facing the lake.
 fn is_poised(game: Game) -> Bool {
-  game.carrier.at.cell().row >= pier_end_row and game.carrier.heading is :south
+  game.carrier.is_on_foot()
+    and game.carrier.at.cell().row >= pier_end_row
+    and game.carrier.heading is :south
 }
 
 // No arrow can turn back someone who has run down onto wet planks.
