@@ -207,6 +207,15 @@ test "news gives way to the hint after a moment" {
   expect not player.screen().contains("The satchel is full")
 }
 
+test "the satchel isn't called full once a parcel has been unpacked" {
+  var player = after_pressing("21234")
+  player.press("1")
+  expect not player.screen().contains("The satchel is full")
+  player.press("4")
+  expect player.app.game.mail.satchel.size == 3
+  expect not player.screen().contains("The satchel is full")
+}
+
 // Returns the line under the lake, without the countdown, and the screen's last line.
 fn Player.lines(edit self) -> (Text, Text) {
   screen = @screen()
