@@ -23,7 +23,7 @@
 - At a box, the hint offers Enter if its parcel is in hand, and names that parcel's key if it's elsewhere in the satchel. Failing that, it offers Enter to take back someone else's parcel, or gives the way onward.
 - On foot, a hint's first arrow gets the carrier on their way from that spot. Off the lane, when the way is by the lane, that's ↑. Someone who faces the boat at a pier's end is told only to leap, and someone sliding down wet planks is never told to turn back.
 - A jump that won't end ashore has no directions and no countdown, and its hint doesn't give away whether it will find the deck. A jump from the bow to wet planks is warned of the skid.
-- News stays up for 1.5 seconds, in place of the hint. As soon as the carrier runs, the hint comes back and the news moves to the last row, in place of the list of keys.
+- News stays up for 1.5 seconds, in place of the hint, unless it stops being true before then. As soon as the carrier runs, the hint comes back and the news moves to the last row, in place of the list of keys.
 - The news of a wrong delivery offers Enter only while the carrier is at that box. A swap takes 0.4 seconds, and Enter does nothing, and isn't offered, until it's over.
 - The hints lead to the next house whose parcel is in the satchel, and never back to one that's been passed.
 - Only the bow can be jumped from. The carrier walks there unprompted after coming aboard.

@@ -61,6 +61,7 @@ The proofs begin at commands and timer beats, and end at numbers and lines of te
 - The shape of a detour, the boat's speed across the water there, and that it clears the shore.
 - The hints' arrows and keys. The first arrow is tried from every spot on route 1's first headland, and the keys at its three boxes, with each order of packing. On drawn routes, a player who presses stray keys and then only obeys the line that's shown, be it news or a hint, gets back aboard, by way of the lake if need be, unless the route ends first.
 - That what's said in the air is true of where the jump ends. Space is tried on every tick of scripted runs of route 1.
+- That news is shown only while it's true.
 - Running, dogs, wet planks, packing, and where the route ends.
 - That nothing panics. Arithmetic, indexes and the rule that detours don't overlap are checked at run time.
 

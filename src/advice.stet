@@ -2,7 +2,7 @@
 import ./boat { bow_to_stern }
 import ./carrier { landing_from, leap_ticks }
 import ./game { Game, News }
-import ./mail { HouseId, Mail }
+import ./mail { HouseId, Mail, satchel_room }
 import ./route { Ground, House, Pier, lane_row, pier_end_row }
 
 // The keys for the rack's pigeonholes, in the order that they're on a keyboard.
@@ -212,15 +212,18 @@ fn can_take_back(game: Game, box: HouseId) -> Bool {
   game.box_in_reach() == some(box) and game.mail.stray_in(box) is not none
 }
 
+// Returns none if there's nothing to say, or it's no longer true.
 pub fn describe(news: News, game: Game) -> Text? {
   claim if result is some(text) and text.contains("Enter") { is_swap_useful(game) }
 
   match news {
     :moved(:landed) => none
+    :moved(:boarded) | :satchel_full if not game.carrier.is_aboard() => none
     :moved(:boarded) => "Safe aboard!"
     :moved(:splashed) => "SPLASH!"
     :moved(:fished_out) => "Fished out. The satchel stayed dry."
     :tripped => "WOOF! Space hops over a sleeping dog."
+    :satchel_full if game.mail.satchel.size < satchel_room => none
     :satchel_full => "The satchel is full. Press a number again to unpack."
     :delivered(house) => "Delivered to {game.route.houses[house].name}!"
     :misdelivered(house) if can_take_back(game, house) =>

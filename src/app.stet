@@ -103,6 +103,7 @@ fn announce(edit notice: Notice?, news: News?, game: Game) {
     notice = Notice { news: latest, until_tick: game.ticks + notice_ticks }
   }
 
+  if notice is some(stale) and advice.describe(stale.news, game) is none { notice = none }
   if game.carrier.stance is :running and edit notice is some(shown) { shown.covers_hint = false }
 }
 
