@@ -35,6 +35,7 @@ Choose a pace on the title screen. The Sunday cruise is the slowest, and marks w
 
 **Jumps and swims**
 - A jump from the bow starts with the boat's velocity plus a spring towards the shore, and nothing changes that velocity in the air. Only the player starts a jump, and each lasts 12 ticks, which is 0.6 seconds.
+- A leap on foot starts where the carrier is, and goes the way that they face.
 - A jump ends aboard exactly when the deck covers that spot after the boat has moved on that tick. It ends in a swim exactly when there's neither deck nor footing, and only piers and lanes are footing.
 - The only way off the boat is a jump from the bow. The only ways aboard are to land on the deck and to be fished out.
 - A swim begins only where there's no footing, and lasts 50 ticks. Every swim ends aboard and is counted once, and nothing else is counted. The route doesn't end during a jump or a swim.
@@ -50,7 +51,7 @@ Choose a pace on the title screen. The Sunday cruise is the slowest, and marks w
 - While the hint or the news has the word "Enter" in it, the swap command delivers a parcel or takes a wrong one back, and no command puts a letter in the wrong box.
 - The hint has that word exactly when a box is in reach and its parcel is in hand, or it holds someone else's and its own isn't in the satchel.
 - News never takes the hint's place while the carrier is running.
-- During a run in a large enough window, the view always asks for a 50 ms timer, and each beat is one tick, whatever is pressed short of a pause. Each command reaches the game once. A tick on any other screen moves nothing.
+- During a run in a large enough window, the view always asks for a 50 ms timer, and each beat is one tick, whatever is pressed short of a pause. Each command reaches the game once, and a tick gives none. A tick on any other screen moves nothing.
 
 ## What's only tested
 The proofs begin at commands and timer beats, and end at numbers and lines of text. They say nothing of a call that panics.

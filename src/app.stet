@@ -91,6 +91,9 @@ pub fn App.tick(edit self) {
     self == old self
   }
 
+  // Every command is the player's own.
+  claim Game.obey never called
+
   if @screen is not :playing { return }
   news = @game.tick()
   announce(edit @notice, news, @game)

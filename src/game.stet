@@ -98,6 +98,19 @@ pub fn Game.obey(edit self, command: Command) -> News? {
       and velocity.y == @boat().velocity.y - 50
   }
 
+  // A leap on foot starts where the carrier is, and goes the way that they face at a running pace.
+  claim if old @carrier.stance is :running | :standing {
+    @carrier.at == old @carrier.at
+      and if @carrier.stance is :airborne(velocity, _) {
+        (velocity.x, velocity.y) == match old @carrier.heading {
+          :north => (0, -50)
+          :south => (0, 50)
+          :west => (-50, 0)
+          :east => (50, 0)
+        }
+      }
+  }
+
   // Every jump is the player's own, and lasts 12 ticks.
   claim if @carrier.stance is :airborne(_, ticks_left)
       and old @carrier.stance is not :airborne(_, _) {
