@@ -41,6 +41,17 @@ test "while the countdown runs, a leap from the end of the pier finds the deck" 
   )
 }
 
+test "beside a boat that's running straight, the countdown ends at most two ticks early" {
+  _ = play(each(Pace.all), Pilot {}, game => {
+    if boarding_window(game) is some(:closes_in(ticks))
+        and game.route.piers.any(pier => pier.area.has(game.carrier.at.cell())) {
+      later = game.route.course.boat_at((game.ticks + ticks + 3 + 12) * game.pace.speed, game.pace)
+      spot = space.Cell { ..game.carrier.at.cell(), row: 14 }
+      if later.heading.y == 0 { expect not later.covers(spot.center()) }
+    }
+  })
+}
+
 // Sees a jump through, and checks all that's said on the way against how it ends.
 fn check_flight(take game: Game) {
   var said = List<(Text, Window?)>()

@@ -1,5 +1,11 @@
 import ./pilot { Pilot }
 
+test "casting off keeps the route that was chosen" (number: RouteNumber, pace: Pace) {
+  var app = App.new(number)
+  app.cast_off(pace)
+  expect app.game.route.number == number and app.game == Game.new(number, pace)
+}
+
 fn App.check_news(self) {
   news = @fresh_news() else {
     expect not @is_hint_covered()

@@ -69,6 +69,16 @@ test "a swimmer is hauled in at the stern, and can't jump before reaching the bo
   expect trial.wait(26).is_empty() and trial.carrier == Carrier.new(boat_at(trial.distance))
 }
 
+test "the walk to the bow begins where the leap came down" {
+  var trial = on_foot(60, 11, :south, bow_column: 77)
+  trial.jump()
+  expect trial.wait(12) == [Event.boarded]
+  for columns_astern in reverse 0..=20 {
+    expect trial.place() == (boat_at(trial.distance).bow.cell().column - columns_astern, 14)
+    expect trial.wait(1).is_empty()
+  }
+}
+
 test "a run ends at either end of a dry pier" {
   (heading, row) = each((Heading.north, 4), (:south, 11))
   var trial = on_foot(60, 8, heading)

@@ -42,6 +42,11 @@ test "someone else's parcel earns nothing" {
   expect game.obey(:swap) == some(News.misdelivered(0)) and game.mail.delivered() == 0
 }
 
+test "a swap with an empty hand says that nothing was delivered" {
+  var game = at_first_box([])
+  expect game.obey(:swap) == some(News.nothing_delivered)
+}
+
 test "ashore, a key takes a packed parcel in hand, but can't fetch one from the boat" {
   var game = at_first_box([1, 0])
   _ = game.pick_parcel(0)
@@ -75,6 +80,15 @@ test "the route ends when the bow reaches the post office" {
   var game = Game.new(1, each(Pace.all))
   while not game.is_over() { _ = game.tick() }
   expect game.boat().bow.cell().column == game.route.finish_column
+}
+
+test "the route's end doesn't wait for a carrier who is running or swapping" {
+  var game = at_first_box([0])
+  finish = game.route.course.distance_to(game.route.finish_column)
+  while game.distance() + 25 < finish { _ = game.tick() }
+  _ = game.obey(each(Command.swap, :steer(:south)))
+  _ = game.tick()
+  expect game.carrier.stance is :running | :swapping(_) and game.is_over()
 }
 
 test "a jump at the finish line is still counted" {
