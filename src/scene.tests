@@ -20,6 +20,36 @@ test "the first pier comes into view with its name and its flag" {
   expect lines[14].char_list()[32] == '@'
 }
 
+// Returns what's drawn on an area's top row. The view's focus is at the frame's column 32.
+fn drawn_on(game: Game, area: Area) -> List<Char> {
+  var frame = Frame.new((80, 17))
+  draw(edit frame, game, Cell { column: area.left, row: 0 }.center())
+  frame.text().lines()[area.top].char_list()[32..33 + area.right - area.left]
+}
+
+test "every sleeping dog and wet plank is drawn just where it lies" {
+  game = game_at(0)
+  for dog in game.route.dogs {
+    expect ["U_U", "U-.-U", "U-.-U)~"].any(glyphs => glyphs.char_list() == drawn_on(game, dog))
+  }
+
+  for pier in game.route.piers {
+    for row in 9..=11 {
+      plank = if pier.is_wet and row >= 10 { '≈' } else { '═' }
+      expect drawn_on(game, Area { ..pier.area, top: row }).all(glyph => glyph == plank)
+    }
+  }
+}
+
+test "a box with the wrong parcel isn't drawn as delivered" {
+  var game = game_at(228)
+  _ = game.obey(:pick(0))
+  _ = game.obey(:jump)
+  while game.box_in_reach() is none { _ = game.tick() }
+  expect game.obey(:swap) is some(:misdelivered(_))
+  expect picture(game).text().lines()[3].contains("[?]")
+}
+
 test "the landing is marked only on the Sunday cruise" {
   expect picture(game_at(0, :sunday)).text().lines()[11].char_list()[34] == '×'
   expect not picture(game_at(0, each(:weekday, :express))).text().contains("×")
