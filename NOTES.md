@@ -1,5 +1,9 @@
 # Notes
 
+## Open questions
+- Should the countdown allow for the boat's turn? At a headland's first pier it goes by a boat that runs straight, so the game says that the stern has passed while a leap could still find the swinging deck for up to about 0.75 seconds. Elsewhere it's at most 0.1 seconds early. The alternative is to count down to the last leap that works, which leaves no margin on wet planks.
+- Should outgoing mail be collectable while holding someone else's parcel? Today that swap leaves the parcel, a second one takes it back, and the hint never offers a swap just to collect. The alternative is a key that only collects.
+
 ## Rules that must always hold
 1. The boat never stops or waits for me, whatever I press.
 2. When I jump from the boat, I keep its speed until I come down.
