@@ -1,32 +1,35 @@
 # Notes
 
 ## Open questions
-- Should the countdown allow for the boat's turn? At a headland's first pier it goes by a boat that runs straight, so the game says that the stern has passed while a leap could still find the swinging deck for up to about 0.75 seconds. Elsewhere it's at most 0.1 seconds early. The alternative is to count down to the last leap that works, which leaves no margin on wet planks.
-- Should outgoing mail be collectable while holding someone else's parcel? Today that swap leaves the parcel, a second one takes it back, and the hint never offers a swap just to collect. The alternative is a key that only collects.
+- Should an evening's report ignore Enter for a moment? Enter both swaps and casts off, so someone who is still swapping ashore as the day ends can skip the report unread. Today it works at once, as the ticket says.
 
 ## Rules that must always hold
 1. The boat never stops or waits for me, whatever I press.
 2. When I jump from the boat, I keep its speed until I come down.
 3. I land aboard exactly when the deck is under me on the tick that I come down.
-4. No letter is lost or copied. Each is aboard, in the satchel or in a box, even after a swim.
+4. No letter is lost, copied or counted twice, across swims, nights, restarts and quitting. Each is aboard, in the satchel or in a box, until it leaves the game overnight, counted.
 5. A letter earns a point only in the box that it's addressed to, and only one.
 6. Each time I'm fished out is counted once, and nothing else is.
-7. Every route can be finished with all of its mail and without a swim.
+7. Every route can be finished with all of its mail and without a swim, and every week with all 50 on time, all 35 collected and no swim.
 8. A parcel that I left in the wrong box comes back with one swap, and costs me no other.
 9. Pressing Enter when the game offers it always works, and never puts a parcel in the wrong box.
 10. Following the hint's arrows and keys never leaves me stuck, even once I've missed the boat.
+11. However the game is stopped, I keep my best week and every day that was saved.
+12. Every line fits 80 columns, whatever is in the satchel.
 
 ## Other rules
 - Only deliveries are points. Outgoing mail is a count of its own, and a letter counts once it's aboard.
 - A carrier who misses the boat and stays ashore is left behind, with what's in the satchel, and isn't counted as fished out.
 - A pause stops the whole game, boat included. A window smaller than 80 by 24 pauses it too.
+- The rules for a parcel hold for a bundle, which is all of one house's parcels in one place. Each parcel in it earns its own point.
 - The satchel can be packed with three parcels. The first one packed is in hand.
 - Coming aboard empties the satchel, and undelivered parcels go back to their pigeonholes.
-- A swap takes out whatever isn't addressed to that box. A box with no parcel in it takes the one in hand, right or wrong, and a box that has its own takes no other.
-- A swap that takes a wrong parcel back leaves the one in hand only if it's addressed to that box. Otherwise that stays in hand, and the message says whose was taken back. The parcel that's taken back goes last in the satchel, even if there are three there already.
+- A swap takes out whatever isn't addressed to that box. A box with no parcel in it takes the one in hand, right or wrong, and a box that has its own takes only more of its own. No key only collects.
+- A swap that takes a wrong parcel back leaves the one in hand only if it's addressed to that box. Otherwise that stays in hand, and the message says whose was taken back. The parcel that's taken back goes last in the satchel, even if there are three there already, unless it joins a bundle there, which keeps its place.
 - At a box, the hint offers Enter if its parcel is in hand, and names that parcel's key if it's elsewhere in the satchel. Failing that, it offers Enter to take back someone else's parcel, or gives the way onward.
 - On foot, a hint's first arrow gets the carrier on their way from that spot. Off the lane, when the way is by the lane, that's ↑. Someone who faces the boat at a pier's end is told only to leap, and someone sliding down wet planks is never told to turn back.
 - A jump that won't end ashore has no directions and no countdown, and its hint doesn't give away whether it will find the deck. A jump from the bow to wet planks is warned of the skid.
+- The countdown goes by a boat that runs straight, so it may end up to about 0.75 seconds early in a turn.
 - News stays up for 1.5 seconds, in place of the hint, unless it stops being true before then. As soon as the carrier runs, the hint comes back and the news moves to the last row, in place of the list of keys.
 - The news of a wrong delivery offers Enter only while the carrier is at that box. A swap takes 0.4 seconds, and Enter does nothing, and isn't offered, until it's over.
 - The hints lead to the next house whose parcel is in the satchel, and never back to one that's been passed.
@@ -35,4 +38,13 @@
 - A dry edge stops a run. A leap into a bush or a wall is refused, and one into the lake isn't.
 - A dog that's tripped over costs 0.8 seconds, and then stays out of the way.
 - A swim takes 2.5 seconds however far off the boat is, and ends at the stern.
-- The route ends at the post office, once any jump or swim that's under way is over. Nothing is saved.
+- The route ends at the post office, once any jump or swim that's under way is over. A single route saves nothing.
+- Tuesday's dogs and Wednesday's rain come on top of the route's own dogs and wet piers, and no pier has two dogs. Rain falls only where it hides nothing. Fog hides the boat's wake too.
+- Every morning begins with an empty satchel, even if the carrier came home aboard with it packed.
+- A pigeonhole shows `*` if any of its house's parcels are in the satchel, or else the bundle that's in it. An empty one shows `?` while any are in a wrong box. It and the chart show `✓` only once all are delivered, and a box does as soon as it has one of its own.
+- A house stops being "Next" once it has had a parcel that day, and no more of its own are aboard or in the satchel.
+- A satchel that doesn't fit its row goes on to a second, which the lake gives up.
+- On Friday's report, Enter goes back to the title. Only `y` replaces an unfinished week.
+- A save can't be read if it's empty, has a field that this version doesn't know, or has mail that doesn't add up. The game makes its own folder when it first saves, but not a folder that `--save` names.
+- After a save fails, each later one is still tried. Until the game is closed, the title offers the unsaved week and shows the unsaved best.
+- If two games share a save, neither overwrites a week that the other has saved since. The later one says so and goes on unsaved, but its finished week still counts for the best.
