@@ -1,6 +1,7 @@
 // One run of a route: what the player's commands do, and what happens on each tick.
 import ./boat { Boat, Pace }
 import ./carrier { Carrier, Event, Heading }
+import ./day { Day }
 import ./mail { HouseId, Mail, Posted, house_count }
 import ./route { Route, RouteNumber }
 import ./space { Area }
@@ -21,6 +22,7 @@ pub type News =
 
 pub type Game {
   pub readonly route: Route,
+  pub readonly day: Day,
   pub readonly pace: Pace,
   pub readonly ticks: Int = 0,
   pub readonly carrier: Carrier,
@@ -29,17 +31,17 @@ pub type Game {
   pub readonly woken_dogs: List<Area> = [],
 }
 
-pub fn Game.new(number: RouteNumber, pace: Pace) -> Game {
+pub fn Game.new(number: RouteNumber, pace: Pace, day: Day = :monday) -> Game {
   // A run begins at the bow, with nothing counted.
   claim result.pace == pace and result.ticks == 0 and result.carrier.stance == :aboard(0)
   claim result.mail.delivered() == 0
     and result.mail.collected() == 0
     and result.times_fished_out == 0
 
-  route = Route.new(number)
+  route = Route.on(number, day)
   carrier = Carrier.new(route.course.boat_at(0, pace))
   mail = Mail.new(route.senders)
-  Game { route, pace, carrier, mail }
+  Game { route, day, pace, carrier, mail }
 }
 
 // The boat isn't stored, so nothing but the count of ticks can move it or hold it back.

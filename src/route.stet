@@ -1,6 +1,7 @@
-// The shore: its houses, piers, lanes and dogs. A route's number decides all of it.
+// The shore: its houses, piers, lanes and dogs. A route's number and the day decide all of it.
 import random
 import ./boat { Course, detour_columns }
+import ./day { Day }
 import ./mail { HouseId, house_count }
 import ./space { Area, Cell }
 
@@ -123,9 +124,44 @@ pub fn Route.new(number: RouteNumber) -> Route {
 
   route.finish_column = column + last_pier_to_finish
   for house in 0..house_count { route.rack.push(house) }
-  route.senders = rng.sample(route.rack, sender_count)
-  rng.shuffle(edit route.rack)
+  route.draw_mail(edit rng)
   route
+}
+
+// Returns the same shore with that day's weather and mail. Monday's is the route as it is.
+pub fn Route.on(number: RouteNumber, day: Day) -> Route {
+  claim result.number == number
+
+  var route = Route.new(number)
+  if day is :monday { return route }
+  var rng = random.stream(number, Int(day))
+  route.draw_mail(edit rng)
+  if day.has_dogs { route.put_a_dog_on_every_pier() }
+  if day.has_rain {
+    route.piers = route.piers.map(pier => Pier { ..pier, is_wet: true })
+  }
+
+  route
+}
+
+fn Route.draw_mail(edit self, edit rng: random.Rng) {
+  @senders = rng.sample(@rack, sender_count)
+  rng.shuffle(edit @rack)
+}
+
+// The dogs have a stream of their own, after those of the days, so Friday's lie where Tuesday's
+// did.
+fn Route.put_a_dog_on_every_pier(edit self) {
+  var rng = random.stream(@number, Day.all.size)
+  for pier in @piers {
+    has_dog = @dogs.any(dog => pier.area.has(Cell { column: dog.left, row: dog.top }))
+    if not has_dog { @dogs.push(dog_across(pier.area, edit rng)) }
+  }
+}
+
+fn dog_across(pier: Area, edit rng: random.Rng) -> Area {
+  row = 7 + rng.below(2)
+  Area { ..pier, top: row, bottom: row }
 }
 
 fn Route.unused_name(self, edit rng: random.Rng) -> Text {
@@ -145,10 +181,7 @@ fn Route.add_pier(edit self, column: Int, stop: Int, plan: PierPlan, edit rng: r
   @lanes.push(Area.around(column, plan.width, lane_row, lane_row))
   area = Area.around(column, plan.width, beach_row, pier_end_row)
   @piers.push(Pier { area, house: @houses.size - 1, stop, is_wet: plan.is_wet })
-  if plan.has_dog {
-    row = 7 + rng.below(2)
-    @dogs.push(Area { ..area, top: row, bottom: row })
-  }
+  if plan.has_dog { @dogs.push(dog_across(area, edit rng)) }
 }
 
 // A lane crosses the headland's neck from the pier at `start`, and a path leads from it out to the

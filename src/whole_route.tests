@@ -1,12 +1,18 @@
 // Tests that play a route from start to finish.
 import ./boat { Pace }
+import ./day { Day }
 import ./game { Command, Game }
 import ./pilot { Pilot }
 import ./route { RouteNumber, last_drawn_route }
 
 // Returns the letters delivered, the letters collected and the times fished out.
-fn tally(number: RouteNumber, pace: Pace, take pilot: Pilot) -> (Int, Int, Int) {
-  var game = Game.new(number, pace)
+fn tally(
+  number: RouteNumber,
+  pace: Pace,
+  take pilot: Pilot,
+  day: Day = :monday,
+) -> (Int, Int, Int) {
+  var game = Game.new(number, pace, day)
   while not game.is_over() {
     if pilot.command(game) is some(command) { _ = game.obey(command) }
     _ = game.tick()
@@ -19,11 +25,21 @@ test "every route that the game draws can be finished dry, with all of its mail,
   expect tally(each(1..=last_drawn_route), each(Pace.all), Pilot {}) == (10, 7, 0)
 }
 
-test "so can a route that has to be asked for by its number" (number: RouteNumber, pace: Pace) {
-  expect tally(number, pace, Pilot {}) == (10, 7, 0)
+test "so can each later day of its week" {
+  day = each(Day.tuesday, :wednesday, :thursday, :friday)
+  expect tally(each(1..=last_drawn_route), day.pace, Pilot {}, day) == (10, 7, 0)
 }
 
-expect tally(Int.max_value(), each(Pace.all), Pilot {}) == (10, 7, 0)
+test "so can a route that has to be asked for by its number" (
+  number: RouteNumber,
+  pace: Pace,
+  day: Day,
+) {
+  expect tally(number, pace, Pilot {}) == (10, 7, 0)
+  expect tally(number, day.pace, Pilot {}, day) == (10, 7, 0)
+}
+
+expect tally(Int.max_value(), each(Pace.all), Pilot {}, each(Day.all)) == (10, 7, 0)
 
 test "going back to the boat at every pier misses both lighthouses" {
   (delivered, _, fished_out) = tally(each(1..=5), :weekday, Pilot { stays_ashore: false })
@@ -40,9 +56,10 @@ test "a second's hesitation at each box is safe on a weekday, but not on the exp
 test "whatever is pressed, the route ends, feet stay on the ground and the tally is true" (
   number: RouteNumber,
   pace: Pace,
+  day: Day,
   strays: List<(u8, Command)>,
 ) {
-  var game = Game.new(number, pace), pilot = Pilot {}, splashes = 0, used = 0, idle = 0
+  var game = Game.new(number, pace, day), pilot = Pilot {}, splashes = 0, used = 0, idle = 0
   while not game.is_over() {
     if not game.carrier.is_aboard() { idle += 1 }
     if strays.get(used) is some((delay, stray)) and idle >= delay {
