@@ -22,12 +22,18 @@ const black = u8(16)
 const red = u8(160)
 const yellow = u8(226)
 const cream = u8(230)
+const raindrop = u8(153)
 const roof_colors: [u8] = [124, 60, 130, 238, 88]
 
 // The view has to reach this far below the point that it follows, to show the whole boat.
 const rows_below_focus = 3
 
+// How far the carrier can see to each side in fog.
+const clear_columns = 12
+
 data Paint { glyph: Str, color: u8, background: u8 }
+
+const fog = Paint { glyph: "░", color: 248, background: 244 }
 
 // The part of the lake that's in view. `corner` is the cell at the frame's top left.
 data View { game: read Game, boat: Boat, corner: Cell }
@@ -68,13 +74,28 @@ pub fn draw(edit frame: Frame, game: Game, focus: Point) {
   view.draw_carrier(edit frame)
 }
 
+fn View.is_fogged(self, column: Int) -> Bool {
+  @game.day.has_fog and (column - @game.carrier.at.cell().column).abs() > clear_columns
+}
+
 // Writes text that's centered on a cell. With no background, it takes that of what's underneath.
-fn View.put(self, edit frame: Frame, at: Cell, text: Str, color: u8, background: u8? = none) {
+fn View.put(
+  self,
+  edit frame: Frame,
+  at: Cell,
+  text: Str,
+  color: u8,
+  background: u8? = none,
+  shows_in_fog: Bool = false,
+) {
   var column = at.column - (text.char_count() - 1) / 2
   for char in text.chars {
     behind = background else @paint(Cell { column, row: at.row }).background
     style = Style { color: :numbered(color), background: :numbered(behind), bold: true }
-    frame.put(column - @corner.column, at.row - @corner.row, "{char}", style)
+    if shows_in_fog or not @is_fogged(column) {
+      frame.put(column - @corner.column, at.row - @corner.row, "{char}", style)
+    }
+
     column += 1
   }
 }
@@ -89,9 +110,26 @@ fn View.draw_ground_and_hull(self, edit frame: Frame) {
   }
 }
 
+// Rain is drawn only on blank cells, so that it never hides the footing.
+fn View.ground_in_weather(self, cell: Cell) -> Paint {
+  if @is_fogged(cell.column) { return fog }
+  ground = ground_paint(@game.route, cell, @game.ticks)
+  if @game.day.has_rain and ground.glyph == " " and has_raindrop(cell, @game.ticks) {
+    return Paint { ..ground, glyph: "/", color: raindrop }
+  }
+
+  ground
+}
+
+// Each drop slants down to the west, a row every other tick.
+fn has_raindrop(cell: Cell, ticks: Int) -> Bool {
+  fallen = ticks / 2
+  scatter(cell.column + fallen, cell.row - fallen) >= 94
+}
+
 // The hull is drawn a tile at a time, by the same measure that judges a landing.
 fn View.paint(self, cell: Cell) -> Paint {
-  ground = ground_paint(@game.route, cell, @game.ticks)
+  ground = @ground_in_weather(cell)
   lower = hull_color(@boat.locate(cell.center()))
   upper = hull_color(@boat.locate(cell.center().minus(Point { x: 0, y: tile_size })))
   match (upper, lower) {
@@ -162,7 +200,14 @@ fn View.draw_trim(self, edit frame: Frame) {
     }
   }
 
-  @put(edit frame, @boat.point_astern(bow_to_stern / 2).cell(), " MAIL ", white, 19)
+  @put(
+    edit frame,
+    @boat.point_astern(bow_to_stern / 2).cell(),
+    " MAIL ",
+    white,
+    19,
+    shows_in_fog: true,
+  )
 }
 
 fn View.draw_house(self, edit frame: Frame, id: HouseId) {

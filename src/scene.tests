@@ -1,7 +1,8 @@
 import ./boat { Pace }
+import ./day { Day }
 
-fn game_at(ticks: Int, pace: Pace = :weekday) -> Game {
-  var game = Game.new(1, pace)
+fn game_at(ticks: Int, pace: Pace = :weekday, day: Day = :monday) -> Game {
+  var game = Game.new(1, pace, day)
   for _ in 0..ticks { _ = game.tick() }
   game
 }
@@ -28,7 +29,7 @@ fn drawn_on(game: Game, area: Area) -> List<Char> {
 }
 
 test "every sleeping dog and wet plank is drawn just where it lies" {
-  game = game_at(0)
+  game = game_at(0, day: each(:monday, :tuesday, :wednesday, :friday))
   for dog in game.route.dogs {
     expect ["U_U", "U-.-U", "U-.-U)~"].any(glyphs => glyphs.char_list() == drawn_on(game, dog))
   }
@@ -80,3 +81,55 @@ test "the view catches up with a carrier who's far away" {
   for _ in 0..20 { focus = follow(focus, target) }
   expect focus == target
 }
+
+// Returns where the raindrops are on a row of open water.
+fn raindrops(game: Game) -> List<Bool> {
+  picture(game).text().lines()[9].char_list().map(glyph => glyph == '/')
+}
+
+test "rain falls on Wednesday and Friday" {
+  day = each(Day.all)
+  (earlier, later) = (raindrops(game_at(0, :sunday, day)), raindrops(game_at(2, :sunday, day)))
+  expect earlier.has(true) == (day is :wednesday | :friday)
+  if earlier.has(true) { expect earlier != later }
+}
+
+test "in fog, a plank 12 columns from the carrier is drawn, and one 13 away isn't" {
+  // The first pier covers columns 57 to 63. It's ahead of the carrier, and then behind.
+  (ticks, column, side) = each((190, 48, 1), (286, 72, -1))
+  game = game_at(ticks, day: :thursday)
+  expect game.carrier.at.cell().column == column
+  row = picture(game).text().lines()[9].char_list()
+  expect row[32 + 12 * side] == '═' and row[32 + 13 * side] == '░'
+}
+
+test "fog hides all but the boat, and goes by the carrier even if the view lags" {
+  // The carrier lands on the first pier, and watches the boat go by.
+  var game = game_at(228, day: :thursday)
+  if each(true, false) { _ = game.obey(:jump) }
+  lag = each(0, 5)
+  while not game.is_over() {
+    for _ in 0..50 { _ = game.tick() }
+    var frame = Frame.new((80, 17))
+    left = game.carrier.at.cell().column - lag - 32
+    draw(edit frame, game, Cell { column: left + 32, row: 0 }.center())
+    for row, line in frame.text().lines() {
+      for column, glyph in line.char_list() {
+        x = (left + column) * 100
+        is_deck = [1, 101].any(depth => game.boat().covers(Point { x, y: row * 200 + depth }))
+        expect (glyph == '░') == ((column - 32 - lag).abs() > 12 and not is_deck)
+      }
+    }
+
+    if game.carrier.is_aboard() { expect picture(game).text().contains(" MAIL ") }
+  }
+}
+
+test "the whole hull shows through fog" {
+  hull = picture(game_at(0, day: :thursday)).text().lines()[14].char_list()[6..37]
+  expect hull == picture(game_at(0)).text().lines()[14].char_list()[6..37]
+}
+
+expect not picture(game_at(0, day: each(:monday, :tuesday, :wednesday, :friday)))
+  .text()
+  .contains("░")
