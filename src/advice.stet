@@ -2,14 +2,14 @@
 import ./boat { bow_to_stern }
 import ./carrier { landing_from, leap_ticks }
 import ./game { Game, News }
-import ./mail { HouseId, Mail, satchel_room }
+import ./mail { HouseId, Mail, bundle_size, satchel_room }
 import ./route { Ground, House, Pier, lane_row, pier_end_row }
 
 // The keys for the rack's pigeonholes, in the order that they're on a keyboard.
 pub const pigeonhole_keys = "1234567890"
 
 // Returns the pier that the carrier is on, or else the next one to the east. From the boat, that's
-// the next one that can be reached and hasn't had its parcel.
+// the next one that can be reached and is due a parcel.
 fn next_pier(game: Game) -> Pier? {
   if not game.carrier.is_aboard() {
     return game.route.piers.first_where(pier => pier.area.right >= game.carrier.at.cell().column)
@@ -17,7 +17,7 @@ fn next_pier(game: Game) -> Pier? {
 
   landing = landing_from(game.boat()).cell()
   game.route.piers.first_where(
-    pier => pier.area.right >= landing.column and not game.mail.is_delivered(pier.house)
+    pier => pier.area.right >= landing.column and game.mail.is_due(pier.house)
   )
 }
 
@@ -27,7 +27,7 @@ pub fn houses_due(game: Game) -> List<HouseId> {
   var due = List<HouseId>()
   for id, house in game.route.houses {
     is_passed = game.carrier.is_aboard() and id < pier.house
-    if house.stop == pier.stop and not is_passed and not game.mail.is_delivered(id) { due.push(id) }
+    if house.stop == pier.stop and not is_passed and game.mail.is_due(id) { due.push(id) }
   }
 
   due
@@ -61,7 +61,7 @@ pub spec fn is_swap_useful(game: Game) -> Bool {
 // The box's own parcel has to be taken in hand first, if it's in the satchel.
 pub spec fn is_time_to_swap(game: Game) -> Bool {
   game.box_in_reach() is some(box)
-    and if game.mail.satchel.has(:parcel(box)) {
+    and if game.mail.satchel.any(letter => letter.is_for(box)) {
       game.mail.has_in_hand(box)
     } else {
       game.mail.has_stray_in(box)
@@ -94,7 +94,7 @@ fn hint_aboard(game: Game, is_at_bow: Bool) -> Text {
   due = houses_due(game)
   first = due.first() else return "That was the last pier. Enjoy the ride in."
   is_packed =
-    due.all(house => game.mail.carried().has(house) or not game.mail.aboard.has(:parcel(house)))
+    due.all(house => game.mail.carried().has(house) or bundle_size(game.mail.aboard, house) == 0)
   if not is_packed and due.size > 1 { return "A headland! Pack all three in order. Stay ashore." }
 
   if not is_packed {
@@ -223,7 +223,7 @@ pub fn describe(news: News, game: Game) -> Text? {
     :moved(:splashed) => "SPLASH!"
     :moved(:fished_out) => "Fished out. The satchel stayed dry."
     :tripped => "WOOF! Space hops over a sleeping dog."
-    :satchel_full if game.mail.satchel.size < satchel_room => none
+    :satchel_full if game.mail.carried().size < satchel_room => none
     :satchel_full => "The satchel is full. Press a number again to unpack."
     :delivered(house) => "Delivered to {game.route.houses[house].name}!"
     :misdelivered(house) if can_take_back(game, house) =>
@@ -236,7 +236,7 @@ pub fn describe(news: News, game: Game) -> Text? {
 
 // The postmaster's last word.
 pub fn verdict(game: Game) -> Str {
-  missed = game.route.houses.size - game.mail.delivered()
+  missed = game.mail.parcel_total() - game.mail.delivered()
   if not game.carrier.is_aboard() { return "The boat came home without you." }
   if missed == 0 and game.times_fished_out == 0 { return "A perfect run, and dry socks!" }
 

@@ -48,7 +48,7 @@ pub fn App.resume(edit self) {
 
 spec fn nothing_misdelivered(earlier: Game, now: Game) -> Bool {
   every each in now.mail.posted {
-    each.letter == :parcel(each.box) or earlier.mail.posted.has(each)
+    each.letter.is_for(each.box) or earlier.mail.posted.has(each)
   }
 }
 
@@ -57,7 +57,7 @@ spec fn box_put_right(earlier: Game, now: Game) -> Bool {
   earlier.box_in_reach() is some(box)
     and now.mail.holds_only_its_own(box)
     and (earlier.mail.has_stray_in(box)
-      or earlier.mail.has_in_hand(box) and now.mail.is_delivered(box))
+      or earlier.mail.has_in_hand(box) and now.mail.holds_its_bundle(box, earlier.mail.satchel))
 }
 
 pub fn App.obey(edit self, command: Command) {

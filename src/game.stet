@@ -2,7 +2,7 @@
 import ./boat { Boat, Pace }
 import ./carrier { Carrier, Event, Heading }
 import ./day { Day }
-import ./mail { HouseId, Mail, Posted, house_count }
+import ./mail { HouseId, Leftovers, Mail, Posted, house_count, no_leftovers }
 import ./route { Route, RouteNumber }
 import ./space { Area }
 
@@ -31,7 +31,12 @@ pub type Game {
   pub readonly woken_dogs: List<Area> = [],
 }
 
-pub fn Game.new(number: RouteNumber, pace: Pace, day: Day = :monday) -> Game {
+pub fn Game.new(
+  number: RouteNumber,
+  pace: Pace,
+  day: Day = :monday,
+  leftovers: Leftovers = no_leftovers,
+) -> Game {
   // A run begins at the bow, with nothing counted.
   claim result.pace == pace and result.ticks == 0 and result.carrier.stance == :aboard(0)
   claim result.mail.delivered() == 0
@@ -40,7 +45,7 @@ pub fn Game.new(number: RouteNumber, pace: Pace, day: Day = :monday) -> Game {
 
   route = Route.on(number, day)
   carrier = Carrier.new(route.course.boat_at(0, pace))
-  mail = Mail.new(route.senders)
+  mail = Mail.new(route.senders, day, leftovers)
   Game { route, day, pace, carrier, mail }
 }
 
@@ -137,23 +142,25 @@ pub fn Game.obey(edit self, command: Command) -> News? {
   claim @mail.collected() == (old @mail).collected()
 
   // A point is earned only at the parcel's own box, with that parcel in the satchel.
-  claim every house: HouseId {
-    if @mail.is_delivered(house) != (old @mail).is_delivered(house) {
-      @mail.is_delivered(house)
-        and (old self).box_in_reach() == some(house)
-        and (old @mail.satchel).has(:parcel(house))
+  claim every each: Posted {
+    if each.letter.is_for(each.box) and @mail.posted.has(each) != (old @mail.posted).has(each) {
+      @mail.posted.has(each)
+        and (old self).box_in_reach() == some(each.box)
+        and (old @mail.satchel).has(each.letter)
     }
   }
 
-  // Enter takes out all that isn't addressed to the box in reach, and delivers its parcel if that's
+  // Enter takes out all that isn't addressed to the box in reach, and delivers its bundle if that's
   // in hand. Taking a wrong parcel back costs no other.
   claim if command is :swap and (old self).box_in_reach() is some(box) {
     (every each in old @mail.posted {
-      if each.box == box and each.letter != :parcel(box) { @mail.satchel.has(each.letter) }
+      if each.box == box and not each.letter.is_for(box) { @mail.satchel.has(each.letter) }
     })
-      and (if (old @mail).has_in_hand(box) { @mail.is_delivered(box) })
+      and (if (old @mail).has_in_hand(box) {
+        @mail.is_delivered(box) and @mail.holds_its_bundle(box, old @mail.satchel)
+      })
       and (if (old @mail).has_stray_in(box) {
-        every letter in old @mail.satchel { letter == :parcel(box) or @mail.satchel.has(letter) }
+        every letter in old @mail.satchel { letter.is_for(box) or @mail.satchel.has(letter) }
       })
   }
 
@@ -166,8 +173,9 @@ pub fn Game.obey(edit self, command: Command) -> News? {
 
   // The news of a delivery is true.
   claim every house: HouseId {
-    (result == some(News.delivered(house)))
-      == (@mail.is_delivered(house) and not (old @mail).is_delivered(house))
+    (result == some(News.delivered(house))) == any each in @mail.posted {
+      each.box == house and each.letter.is_for(house) and not (old @mail.posted).has(each)
+    }
   }
 
   // No other box is touched.
@@ -200,7 +208,7 @@ fn Game.swap(edit self, box: HouseId) -> News {
   @carrier.start_swap()
   stray = @mail.stray_in(box)
   if @mail.swap(box) is some(left) {
-    return if left == :parcel(box) { :delivered(box) } else { :misdelivered(box) }
+    return if left == box { :delivered(box) } else { :misdelivered(box) }
   }
 
   if stray is some(whose) { :taken_back(whose) } else { :nothing_delivered }
@@ -259,7 +267,7 @@ pub fn Game.tick(edit self) -> News? {
     @mail.satchel.is_empty()
       and @mail.aboard == old @mail.aboard + old @mail.satchel
       and @mail.collected()
-        == (old @mail).collected() + (old @mail.satchel).count(letter => letter is :outgoing(_))
+        == (old @mail).collected() + (old @mail.satchel).count(letter => letter is :outgoing(_, _))
   } else {
     @mail == old @mail
   }

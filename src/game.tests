@@ -66,7 +66,7 @@ test "dawdling ends in a swim, and the satchel comes back too" {
   _ = game.wait(40)
   expect game.run_down_and_leap() == [News.moved(:splashed)]
   expect game.wait(50) == [News.moved(:fished_out)] and game.times_fished_out == 1
-  expect game.mail.aboard.has(Letter.parcel(1)) and game.mail.collected() == 1
+  expect game.mail.aboard.has(Letter.parcel(1, :monday)) and game.mail.collected() == 1
 }
 
 test "a carrier who stays ashore is left behind with the outgoing mail" {

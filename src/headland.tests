@@ -110,7 +110,7 @@ fn at_baxters_box(keys: [Int]) -> App {
 test "a parcel that's taken back costs no other, and the message says whose it is" {
   var app = at_baxters_box([0, 4])
   app.enter()
-  expect app.contents(baxter) == [Letter.parcel(ito)]
+  expect app.contents(baxter) == [Letter.parcel(ito, :monday)]
   expect app.line() == "That isn't Baxter's! Enter takes it back."
   app.let_news_fade()
   expect app.line() == "Enter takes back Ito's parcel."
@@ -133,7 +133,8 @@ test "after packing in the wrong order, a misdelivery can be undone and put righ
   var app = at_baxters_box([4, 0, 2])
   expect app.line() == "Press 2 to take Baxter's parcel in hand."
   app.enter()
-  expect app.contents(baxter) == [Letter.parcel(wrigley)] and app.game.mail.delivered() == 0
+  expect app.contents(baxter) == [Letter.parcel(wrigley, :monday)]
+    and app.game.mail.delivered() == 0
   app.enter()
   expect app.contents(baxter).is_empty() and app.game.mail.carried() == [ito, baxter, wrigley]
   app.press(2)
@@ -144,9 +145,10 @@ test "after packing in the wrong order, a misdelivery can be undone and put righ
 test "with the right parcel in hand, one swap takes the wrong one back and delivers" {
   var app = at_baxters_box([0, 2])
   app.enter()
-  expect app.contents(baxter) == [Letter.parcel(ito)]
+  expect app.contents(baxter) == [Letter.parcel(ito, :monday)]
   app.enter()
-  expect app.contents(baxter) == [Letter.parcel(baxter)] and app.game.mail.carried() == [ito]
+  expect app.contents(baxter) == [Letter.parcel(baxter, :monday)]
+    and app.game.mail.carried() == [ito]
   expect app.game.mail.delivered() == 1 and app.line() == "Delivered to Baxter!"
 }
 
@@ -272,7 +274,7 @@ fn check_offers(app: App, box: HouseId, presses: Int) {
 
   // An offer of Enter leaves no wrong parcel, and always does some good.
   if app.line().contains("Enter") or hint.contains("Enter") {
-    expect swapped.contents(box).all(letter => letter == :parcel(box))
+    expect swapped.contents(box).all(letter => letter == :parcel(box, :monday))
     expect swapped.contents(box) != app.contents(box)
   }
 
@@ -285,7 +287,7 @@ fn check_offers(app: App, box: HouseId, presses: Int) {
     expect ready.game.mail.is_delivered(box)
   } else {
     expect hint.contains("Enter")
-      == app.contents(box).any(letter => letter is :parcel(to) and to != box)
+      == app.contents(box).any(letter => letter is :parcel(to, _) and to != box)
   }
 
   expect hint.char_count() <= 52

@@ -4,7 +4,7 @@ import extra/tui { Frame, Run, Style }
 import ./advice { Window, pigeonhole_keys }
 import ./app { App }
 import ./game { Game }
-import ./mail { HouseId, house_count }
+import ./mail { HouseId, bundle_size }
 import ./space { ticks_per_second }
 
 const pigeonholes_per_row = 5
@@ -27,7 +27,7 @@ pub fn above(game: Game) {
   ui.row(gap: 3, padding: (1, 0), () => {
     ui.label(game.pace.title, style: bright)
     ui.spacer()
-    ui.label("Delivered {mail.delivered()}/{house_count}", style: strong)
+    ui.label("Delivered {mail.delivered()}/{mail.parcel_total()}", style: strong)
     ui.label("Collected {mail.collected()}/{mail.outgoing_total()}", style: strong)
     ui.label("Fished out {game.times_fished_out}", style: strong)
   })
@@ -115,7 +115,7 @@ fn due_and_satchel(game: Game) -> List<Run> {
     runs.push(if index == 0 { Run { text: "[{name}]", style: packed } } else { Run { text: name } })
   }
 
-  outgoing = game.mail.satchel.count(letter => letter is :outgoing(_))
+  outgoing = game.mail.satchel.count(letter => letter is :outgoing(_, _))
   if outgoing > 0 { runs.push(Run { text: " +{outgoing} out", style: good }) }
   if game.mail.satchel.is_empty() { runs.push(Run { text: " empty", style: faint }) }
   runs
@@ -127,7 +127,7 @@ fn draw_rack(edit frame: Frame, game: Game, top: Int) {
       (" ✓", faint)
     } else if game.mail.carried().has(house) {
       (" *", bright)
-    } else if game.mail.aboard.has(:parcel(house)) {
+    } else if bundle_size(game.mail.aboard, house) > 0 {
       ("", if game.carrier.is_aboard() { plain } else { faint })
     } else {
       (" ?", urgent)

@@ -224,7 +224,7 @@ fn View.draw_house(self, edit frame: Frame, id: HouseId) {
   mail = @game.mail
   if mail.is_delivered(id) {
     @put(edit frame, house.box, "[✓]", black, 120)
-  } else if mail.posted.any(each => each.box == id and each.letter is :parcel(_)) {
+  } else if mail.posted.any(each => each.box == id and each.letter is :parcel(_, _)) {
     @put(edit frame, house.box, "[?]", white, red)
   } else {
     @put(edit frame, house.box, "[ ]", black, 252)

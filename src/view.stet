@@ -139,7 +139,7 @@ fn report(edit app: App) {
   lake(app)
   game = app.game
   ui.dialog("report", "Route {game.route.number}, {game.pace.title}", () => {
-    ui.label("Letters delivered    {game.mail.delivered()} of {game.route.houses.size}")
+    ui.label("Letters delivered    {game.mail.delivered()} of {game.mail.parcel_total()}")
     ui.label("Outgoing collected   {game.mail.collected()} of {game.mail.outgoing_total()}")
     ui.label("Times fished out     {game.times_fished_out}")
     ui.label("")
