@@ -8,3 +8,5 @@ pub table Day | title: Str  | pace: Pace | has_dogs: Bool | has_rain: Bool | has
   thursday    | "Thursday"  | :weekday   | false          | false          | true
   friday      | "Friday"    | :express   | true           | true           | false
 }
+
+pub fn Day.next(self) -> Day? { Day.all.get(Int(self) + 1) }

@@ -126,6 +126,24 @@ pub fn Mail.new(
 // Returns what's still in the game tomorrow. The satchel's parcels go back to the rack, and its
 // outgoing letters to their own boxes.
 pub fn Mail.overnight(self) -> Leftovers {
+  // Each of the day's letters has been counted or stays, and none does both.
+  claim every letter: Letter {
+    spec is_counted = match letter {
+      :parcel(to, _) => @posted.has(Posted { letter, box: to })
+      :outgoing(_, _) => @aboard.has(letter)
+    }
+
+    result.aboard.count(each => each == letter) + result.posted.count(each => each.letter == letter)
+      == if @manifest.has(letter) and not is_counted { 1 } else { 0 }
+  }
+
+  // A parcel in a wrong box stays in that box, and no other parcel is put in one.
+  claim every each: Posted {
+    if each.letter is :parcel(to, _) {
+      result.posted.has(each) == (@posted.has(each) and to != each.box)
+    }
+  }
+
   var aboard = @aboard.filter(letter => letter is :parcel(_, _))
   var posted = @posted.filter(each => not each.letter.is_for(each.box))
   for letter in @satchel {
@@ -199,6 +217,11 @@ pub fn Mail.delivered(self) -> Int {
 
   proof each_parcel_scores_once(self)
   @posted.count(each => each.letter.is_for(each.box))
+}
+
+// How many of the delivered parcels came aboard today.
+pub fn Mail.on_time(self, today: Day) -> Int {
+  @posted.count(each => each.letter == :parcel(each.box, today))
 }
 
 pub fn Mail.collected(self) -> Int {

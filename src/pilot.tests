@@ -11,6 +11,31 @@ pub data Pilot {
   // How many ticks to dither at each box.
   hesitation: Int = 0,
   waited: Int = 0,
+  // The houses to stay aboard for.
+  passes: List<HouseId> = [],
+  // Pairs of a box, and whose parcel to take there in place of its own.
+  mix_ups: List<(HouseId, HouseId)> = [],
+  // Whether to bring a parcel that was taken back to the boat, and not go looking for its house.
+  leaves_strays_for_later: Bool = false,
+}
+
+fn Pilot.parcel_for(self, box: HouseId) -> HouseId {
+  @mix_ups.first_where(pair => pair.0 == box)?.1 else box
+}
+
+// Returns the box to take the parcel in hand to.
+fn Pilot.next_box(self, game: Game) -> HouseId? {
+  in_hand = try game.mail.carried().first()
+  if @mix_ups.is_empty() and not @leaves_strays_for_later { return in_hand }
+  column = game.carrier.at.cell().column
+  stop = (try game.route.houses.first_where(house => house.reach.right >= column)).stop
+  for box, house in game.route.houses {
+    if house.stop == stop and house.reach.right >= column and @parcel_for(box) == in_hand {
+      return box
+    }
+  }
+
+  none
 }
 
 fn house_ahead(game: Game) -> HouseId? {
@@ -24,11 +49,11 @@ fn house_ahead(game: Game) -> HouseId? {
 
 fn Pilot.on_deck(self, game: Game) -> Command? {
   next = try house_ahead(game)
-  to_pack = next + game.mail.carried().size
-  for hole in 0..10 {
-    house = game.route.rack[hole]
-    is_due = house == to_pack and game.route.houses[house].stop == game.route.houses[next].stop
-    if is_due and (@stays_ashore or house == next) { return :pick(hole) }
+  if @passes.has(next) { return none }
+  if HouseId.of(next + game.mail.carried().size) is some(house)
+      and game.route.houses[house].stop == game.route.houses[next].stop
+      and (@stays_ashore or house == next) {
+    return :pick(try game.route.rack.find(@parcel_for(house)))
   }
 
   pier = try game.route.piers.first_where(each => each.house == next)
@@ -54,7 +79,7 @@ fn go(game: Game, heading: Heading) -> Command? {
 
 fn Pilot.ashore(edit self, game: Game) -> Command? {
   cell = game.carrier.at.cell()
-  if game.mail.carried().first() is some(house) {
+  if @next_box(game) is some(house) {
     if game.box_in_reach() != some(house) {
       return go(game, heading_towards(cell, game.route.houses[house].box))
     }
@@ -78,4 +103,9 @@ pub fn Pilot.command(edit self, game: Game) -> Command? {
   } else {
     none
   }
+}
+
+pub fn Pilot.play_tick(edit self, edit game: Game) {
+  if @command(game) is some(command) { _ = game.obey(command) }
+  _ = game.tick()
 }

@@ -20,7 +20,7 @@ const point_row = 21
 
 const wet_rows = 2
 const dog_length = 3
-const sender_count = 7
+pub const sender_count = 7
 
 // Where the first pier is, and how far a headland's piers are from the boat's detour, in columns.
 const first_pier_column = 60
