@@ -8,6 +8,11 @@ import ./route { Ground, House, Pier, lane_row, pier_end_row }
 // The keys for the rack's pigeonholes, in the order that they're on a keyboard.
 pub const pigeonhole_keys = "1234567890"
 
+pub fn bundle_name(game: Game, house: HouseId, size: Int) -> Text {
+  name = game.route.houses[house].name
+  if size > 1 { "{name} ×{size}" } else { name }
+}
+
 // Returns the pier that the carrier is on, or else the next one to the east. From the boat, that's
 // the next one that can be reached and is due a parcel.
 fn next_pier(game: Game) -> Pier? {

@@ -170,6 +170,18 @@ pub fn Mail.is_due(self, house: HouseId) -> Bool {
   not @is_delivered(house) or bundle_size(@aboard, house) > 0 or bundle_size(@satchel, house) > 0
 }
 
+// Whether any of this house's parcels is anywhere but in its box.
+pub fn Mail.has_undelivered(self, house: HouseId) -> Bool {
+  @manifest.any(letter => letter.is_for(house) and not @posted.has(Posted { letter, box: house }))
+}
+
+// Whether any of this house's outgoing letters has yet to reach the boat.
+pub fn Mail.has_uncollected(self, house: HouseId) -> Bool {
+  @manifest.any(
+    letter => letter is :outgoing(from, _) and from == house and not @aboard.has(letter)
+  )
+}
+
 pub fn Mail.has_outgoing(self, house: HouseId) -> Bool {
   @posted.any(each => each.box == house and each.letter is :outgoing(_, _))
 }

@@ -6,12 +6,16 @@ import ./app { App }
 import ./boat { Pace }
 import ./game { Command }
 import ./panels
+import ./report
 import ./route { RouteNumber, last_drawn_route }
 import ./scene
 import ./space { ticks_per_second }
 
 const min_columns = 80
 const min_rows = 24
+
+// The longest report needs this width to fit in the smallest window.
+const report_width = 76
 
 const commands: List<(Key, Command)> = [
   (:char(' '), :jump),
@@ -54,7 +58,7 @@ pub fn show(edit app: App) {
         :title => title(edit app)
         :playing => play(edit app)
         :paused => pause(edit app)
-        :report => report(edit app)
+        :report => evening(edit app)
       }
     }
   })
@@ -135,18 +139,22 @@ fn pause(edit app: App) {
   })
 }
 
-fn report(edit app: App) {
+fn evening(edit app: App) {
   lake(app)
   game = app.game
-  ui.dialog("report", "Route {game.route.number}, {game.pace.title}", () => {
-    ui.label("Letters delivered    {game.mail.delivered()} of {game.mail.parcel_total()}")
-    ui.label("Outgoing collected   {game.mail.collected()} of {game.mail.outgoing_total()}")
-    ui.label("Times fished out     {game.times_fished_out}")
-    ui.label("")
-    ui.label(advice.verdict(game), style: heading_style)
-    ui.label("")
-    restart_keys(edit app)
-  })
+  ui.dialog(
+    "report",
+    "Route {game.route.number}, {game.pace.title}",
+    width: :fixed(report_width),
+    () => {
+      report.day_counts(game)
+      report.loose_ends(game)
+      ui.label("")
+      ui.label(advice.verdict(game), style: heading_style)
+      ui.label("")
+      restart_keys(edit app)
+    },
+  )
 }
 
 // A dialog takes every key, so it needs its own for quitting.

@@ -1,4 +1,5 @@
 import ./carrier { Heading }
+import ./game { Game }
 import ./pilot { Pilot }
 
 // A Session runs the view with no terminal.
@@ -253,4 +254,38 @@ test "every part of a run can be drawn, in a window of any size" {
   }
 
   expect player.screen().contains("Letters delivered    {player.app.game.mail.delivered()} of 10")
+}
+
+// Plays without drawing until `is_done`, or the report. With no pilot, nothing is pressed.
+fn Player.play_until(edit self, take pilot: Pilot?, is_done: fn(Game) -> Bool) {
+  while @app.screen is :playing and not is_done(@app.game) {
+    if edit pilot is some(each) and each.command(@app.game) is some(command) { @app.obey(command) }
+    @app.tick()
+  }
+}
+
+// Returns the report.
+fn Player.finish_day(edit self, pilot: Pilot?) -> Text {
+  @play_until(pilot, _ => false)
+  @screen()
+}
+
+test "a route's report names what's undelivered, in a wrong box and uncollected" {
+  var player = after_pressing("2")
+  screen = player.finish_day(Pilot { passes: [1], mix_ups: [(0, 1)] })
+  expect screen.contains("Undelivered: Lindgren, Holt  ") and screen.contains("Uncollected: Holt  ")
+  expect screen.contains("Holt's parcel is in Lindgren's box.  ")
+}
+
+test "a perfect route's report names nobody" {
+  var player = after_pressing("2")
+  screen = player.finish_day(Pilot {})
+  expect not ["Undelivered", "box", "Uncollected"].any(word => screen.contains(word))
+}
+
+test "a letter that was left behind in the satchel is reported as uncollected" {
+  var player = after_pressing("2")
+  player.play_until(Pilot {}, game => game.mail.delivered() == 1)
+  screen = player.finish_day(none)
+  expect screen.contains("Undelivered: Holt, ") and screen.contains("Uncollected: Lindgren, Holt, ")
 }
