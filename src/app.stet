@@ -5,32 +5,83 @@ import ./game { Command, Game, News }
 import ./route { RouteNumber }
 import ./scene
 import ./space { Point, ticks_per_second }
+import ./week { Logbook, Week }
 
-pub type Screen = title | playing | paused | report
+pub type Screen = title | confirming | playing | paused | report
 
 const notice_ticks = ticks_per_second * 3 / 2
 
 // News is worded each time that it's shown, so that an offer in it can't go stale.
 data Notice { news: News, until_tick: Int, covers_hint: Bool = true }
 
-// `focus` is the point that the view of the lake follows.
+// `focus` is the point that the view of the lake follows. `week` is the morning that `game` began
+// from, or none on a single route.
 pub type App {
   pub readonly screen: Screen,
   pub readonly game: Game,
   pub readonly focus: Point,
+  pub readonly week: Week? = none,
+  pub readonly logbook: Logbook,
   notice: Notice? = none,
 }
   // A run goes on by itself, so it never goes on with its hint hidden.
   claim if @game.carrier.stance is :running and @notice is some(notice) { not notice.covers_hint }
 
-pub fn App.new(number: RouteNumber) -> App { on_route(number, :sunday, :title) }
-
-fn on_route(number: RouteNumber, pace: Pace, screen: Screen) -> App {
-  game = Game.new(number, pace)
-  App { screen, focus: game.carrier.at, game }
+pub fn App.new(number: RouteNumber, take logbook: Logbook = Logbook {}) -> App {
+  game = Game.new(number, :sunday)
+  App { screen: :title, focus: game.carrier.at, game, logbook }
 }
 
-pub fn App.cast_off(edit self, pace: Pace) { self = on_route(@game.route.number, pace, :playing) }
+fn App.open(edit self, screen: Screen, take game: Game, take morning: Week? = none) {
+  self = App { ..self, screen, focus: game.carrier.at, game, week: morning, notice: none }
+}
+
+pub fn App.show_title(edit self, number: RouteNumber) {
+  claim @logbook == old @logbook
+
+  @open(:title, Game.new(number, :sunday))
+}
+
+// Begins a single route.
+pub fn App.cast_off(edit self, pace: Pace) {
+  claim @week is none and @logbook == old @logbook
+
+  @open(:playing, Game.new(@game.route.number, pace))
+}
+
+// Begins a week on the route that's shown, or first asks whether to replace an unfinished one.
+pub fn App.ask_for_week(edit self) {
+  claim if old @logbook.week is not none { @logbook == old @logbook }
+
+  if @logbook.week is none { @begin_week() } else { @screen = :confirming }
+}
+
+pub fn App.begin_week(edit self) {
+  claim @logbook.best == old @logbook.best
+
+  @logbook.week = Week.new(@game.route.number)
+  @continue_week()
+}
+
+// Every day begins from the logbook, so one that's finished can't be played again.
+pub fn App.continue_week(edit self) {
+  claim @logbook == old @logbook
+  claim if @logbook.week is some(unfinished) {
+    @week == some(unfinished) and @game == unfinished.morning()
+  }
+
+  if @logbook.week is some(unfinished) { @open(:playing, unfinished.morning(), unfinished) }
+}
+
+pub fn App.start_again(edit self) {
+  claim @logbook == old @logbook
+
+  if @week is none { @cast_off(@game.pace) } else { @continue_week() }
+}
+
+pub fn App.run_title(self) -> Str {
+  if @week is none { @game.pace.title } else { @game.day.title }
+}
 
 pub fn App.pause(edit self) {
   claim @game == old @game
@@ -65,6 +116,7 @@ pub fn App.obey(edit self, command: Command) {
   claim Game.obey.calls.size == if old @screen is :playing { 1 } else { 0 }
   claim before Game.obey(_, given) { given == command }
   claim @screen == old @screen and @game.ticks == old @game.ticks
+  claim @logbook == old @logbook and @week == old @week
 
   // Pressing Enter when the hint or the news offers it always works, and never puts a parcel in the
   // wrong box.
@@ -91,6 +143,14 @@ pub fn App.tick(edit self) {
     self == old self
   }
 
+  // Only the end of a week's day goes in the logbook, and it does so once.
+  claim @week == old @week
+  claim if old @screen is :playing and @screen is :report and @week is not none {
+    Logbook.end_day.calls.size == 1
+  } else {
+    @logbook == old @logbook
+  }
+
   // Every command is the player's own.
   claim Game.obey never called
 
@@ -98,7 +158,9 @@ pub fn App.tick(edit self) {
   news = @game.tick()
   announce(edit @notice, news, @game)
   @focus = scene.follow(@focus, scene.target_of(@game))
-  if @game.is_over() { @screen = :report }
+  if not @game.is_over() { return }
+  @screen = :report
+  if @week is some(morning) { @logbook.end_day(morning, @game) }
 }
 
 fn announce(edit notice: Notice?, news: News?, game: Game) {

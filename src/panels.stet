@@ -22,10 +22,11 @@ const packed = Style { color: :yellow, bold: true, reverse: true }
 const good = Style { color: :green, bold: true }
 const urgent = Style { color: :red, bold: true }
 
-pub fn above(game: Game) {
+pub fn above(app: App) {
+  game = app.game
   mail = game.mail
   ui.row(gap: 3, padding: (1, 0), () => {
-    ui.label(game.pace.title, style: bright)
+    ui.label(app.run_title(), style: bright)
     ui.spacer()
     ui.label("Delivered {mail.delivered()}/{mail.parcel_total()}", style: strong)
     ui.label("Collected {mail.collected()}/{mail.outgoing_total()}", style: strong)

@@ -10,6 +10,7 @@ import ./report
 import ./route { RouteNumber, last_drawn_route }
 import ./scene
 import ./space { ticks_per_second }
+import ./week { FinishedWeek, Week }
 
 const min_columns = 80
 const min_rows = 24
@@ -56,6 +57,7 @@ pub fn show(edit app: App) {
     } else {
       match app.screen {
         :title => title(edit app)
+        :confirming => confirm_new_week(edit app)
         :playing => play(edit app)
         :paused => pause(edit app)
         :report => evening(edit app)
@@ -71,7 +73,7 @@ fn lake(app: App) {
 }
 
 fn lake_with_panels(app: App) {
-  panels.above(app.game)
+  panels.above(app)
   lake(app)
   panels.below(app)
 }
@@ -83,7 +85,15 @@ fn draw_banner(edit frame: Frame) {
   }
 }
 
-fn title(edit app: App) {
+fn week_name(week: Week) -> Text { "route {week.route}'s {week.day.title}" }
+
+fn describe_best(best: FinishedWeek) -> Text {
+  tally = best.tally
+  "Best week: {tally.delivered} delivered, {tally.on_time} on time, {tally.collected} collected, "
+    + "{tally.times_fished_out} fished out, route {best.route}"
+}
+
+fn title_page(app: App) {
   ui.canvas((edit frame) => {
     scene.draw(edit frame, app.game, app.focus)
     draw_banner(edit frame)
@@ -100,13 +110,38 @@ fn title(edit app: App) {
       "Cast off:  1 Sunday cruise (easiest)   2 Weekday round   3 Express   q quit",
       style: heading_style,
     )
+    offer = app.logbook.week.map(week => "   c Continue {week_name(week)}") else ""
+    ui.text("           w Begin a week{offer}", style: heading_style)
+    if app.logbook.best is some(best) { ui.text(describe_best(best)) }
   })
+}
 
+fn title(edit app: App) {
+  title_page(app)
   for index, pace in Pace.all {
     if ui.is_pressed(:char(Char(pigeonhole_keys[index]))) { app.cast_off(pace) }
   }
 
   if ui.is_pressed(:enter) or ui.is_pressed(:char(' ')) { app.cast_off(:sunday) }
+  if ui.is_pressed(:char('w')) { app.ask_for_week() }
+  if ui.is_pressed(:char('c')) { app.continue_week() }
+}
+
+fn confirm_new_week(edit app: App) {
+  title_page(app)
+  number = app.game.route.number
+  ui.dialog("confirm", "Replace your unfinished week?", () => {
+    if app.logbook.week is some(week) {
+      ui.text("You'd lose {week_name(week)}, and begin again on route {number}.")
+    }
+
+    if ui.is_pressed(:char('y'), help: "replace it") { app.begin_week() }
+    if ui.is_pressed(:char('n'), help: "keep it") or ui.is_pressed(:escape) {
+      app.show_title(number)
+    }
+
+    quit_key_and_help()
+  })
 }
 
 fn play(edit app: App) {
@@ -144,23 +179,42 @@ fn evening(edit app: App) {
   game = app.game
   ui.dialog(
     "report",
-    "Route {game.route.number}, {game.pace.title}",
+    "Route {game.route.number}, {app.run_title()}",
     width: :fixed(report_width),
     () => {
-      report.day_counts(game)
+      report.day_counts(game, is_in_a_week: app.week is not none)
       report.loose_ends(game)
       ui.label("")
       ui.label(advice.verdict(game), style: heading_style)
+      if app.week is some(morning) { report.week_so_far(morning, game) }
       ui.label("")
-      restart_keys(edit app)
+      if app.week is none { restart_keys(edit app) } else { next_day_keys(edit app) }
     },
   )
 }
 
-// A dialog takes every key, so it needs its own for quitting.
+fn next_day_keys(edit app: App) {
+  if app.logbook.week is not none {
+    if ui.is_pressed(:enter, help: "cast off") { app.continue_week() }
+  } else if ui.is_pressed(:enter, help: "back to the title") {
+    app.show_title(app.game.route.number)
+  }
+
+  leaving_keys(edit app)
+}
+
 fn restart_keys(edit app: App) {
-  if ui.is_pressed(:char('r'), help: "start again") { app.cast_off(app.game.pace) }
-  if ui.is_pressed(:char('n'), help: "new route") { app = App.new(any_route_number()) }
+  if ui.is_pressed(:char('r'), help: "start again") { app.start_again() }
+  leaving_keys(edit app)
+}
+
+fn leaving_keys(edit app: App) {
+  if ui.is_pressed(:char('n'), help: "new route") { app.show_title(any_route_number()) }
+  quit_key_and_help()
+}
+
+// A dialog takes every key, so it needs its own for quitting.
+fn quit_key_and_help() {
   if ui.is_pressed(:char('q'), help: "quit") { ui.quit() }
   ui.key_help()
 }
