@@ -1,7 +1,7 @@
 // The rows above and below the lake: the tally, the chart, the hint, the satchel and the rack.
 import extra/term_ui as ui
 import extra/tui { Frame, Run, Style }
-import ./advice { Window, pigeonhole_keys }
+import ./advice { Window, bundle_name, pigeonhole_keys }
 import ./app { App }
 import ./game { Game }
 import ./mail { HouseId, bundle_size }
@@ -40,7 +40,7 @@ pub fn above(app: App) {
 fn draw_chart(edit frame: Frame, game: Game) {
   frame.put(0, 0, "─".repeat(frame.columns), faint)
   for id, house in game.route.houses {
-    (mark, style) = if game.mail.is_delivered(id) {
+    (mark, style) = if not game.mail.has_undelivered(id) {
       ("✓", good)
     } else if house.is_lighthouse {
       ("▼", plain)
@@ -62,22 +62,37 @@ fn put_on_chart(edit frame: Frame, game: Game, column: Int, mark: Str, style: St
 }
 
 // Fresh news takes the place of the hint, or of the list of keys once the hint is needed.
-pub fn below(app: App) {
+pub fn below(app: App, columns: Int) {
   game = app.game
-  ui.canvas(height: :fixed(5), (edit frame) => {
+  var satchel = due_and_satchel(game)
+  overflow = satchel.split_off(runs_that_fit(satchel, columns - 1))
+  rack_row = if overflow.is_empty() { 2 } else { 3 }
+  last_row = rack_row + 2
+  ui.canvas(height: :fixed(last_row + 1), (edit frame) => {
     frame.put(1, 0, app.line(), if app.is_hint_covered() { bright } else { plain })
     if advice.boarding_window(game) is some(window) {
       frame.put_row(frame.columns - countdown_width, 0, [countdown(window)])
     }
 
-    frame.put_row(1, 1, due_and_satchel(game))
-    draw_rack(edit frame, game, top: 2)
+    frame.put_row(1, 1, satchel)
+    frame.put_row(columns - 1 - overflow.sum(run => run.text.char_count()), 2, overflow)
+    draw_rack(edit frame, game, top: rack_row)
     if not app.is_hint_covered() and app.fresh_news() is some(news) {
-      frame.put(1, 4, news, bright)
+      frame.put(1, last_row, news, bright)
     } else {
-      frame.put(1, 4, key_list, faint)
+      frame.put(1, last_row, key_list, faint)
     }
   })
+}
+
+fn runs_that_fit(runs: [Run], columns: Int) -> Int {
+  var width = 0
+  for index, run in runs {
+    width += run.text.char_count()
+    if width > columns { return index }
+  }
+
+  runs.size
 }
 
 fn seconds(ticks: Int) -> Text {
@@ -111,7 +126,7 @@ fn due_and_satchel(game: Game) -> List<Run> {
   ]
 
   for index, house in game.mail.carried() {
-    name = name_of(game, house)
+    name = bundle_name(game, house, bundle_size(game.mail.satchel, house))
     runs.push(Run { text: " " })
     runs.push(if index == 0 { Run { text: "[{name}]", style: packed } } else { Run { text: name } })
   }
@@ -124,14 +139,16 @@ fn due_and_satchel(game: Game) -> List<Run> {
 
 fn draw_rack(edit frame: Frame, game: Game, top: Int) {
   for pigeonhole, house in game.route.rack {
-    (mark, style) = if game.mail.is_delivered(house) {
-      (" ✓", faint)
-    } else if game.mail.carried().has(house) {
-      (" *", bright)
-    } else if bundle_size(game.mail.aboard, house) > 0 {
-      ("", if game.carrier.is_aboard() { plain } else { faint })
+    name = name_of(game, house)
+    in_rack = bundle_size(game.mail.aboard, house)
+    (label, style) = if game.mail.carried().has(house) {
+      ("{name} *", bright)
+    } else if in_rack > 0 {
+      (bundle_name(game, house, in_rack), if game.carrier.is_aboard() { plain } else { faint })
+    } else if game.mail.has_undelivered(house) {
+      ("{name} ?", urgent)
     } else {
-      (" ?", urgent)
+      ("{name} ✓", faint)
     }
 
     frame.put_row(
@@ -142,7 +159,7 @@ fn draw_rack(edit frame: Frame, game: Game, top: Int) {
           text: " {Char(pigeonhole_keys[pigeonhole])} ",
           style: Style { ..style, reverse: true },
         },
-        Run { text: " {name_of(game, house)}{mark}", style },
+        Run { text: " {label}", style },
       ],
     )
   }

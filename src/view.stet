@@ -58,8 +58,8 @@ pub fn show(edit app: App) {
       match app.screen {
         :title => title(edit app)
         :confirming => confirm_new_week(edit app)
-        :playing => play(edit app)
-        :paused => pause(edit app)
+        :playing => play(edit app, columns)
+        :paused => pause(edit app, columns)
         :report => evening(edit app)
       }
     }
@@ -72,10 +72,10 @@ fn lake(app: App) {
   ui.canvas((edit frame) => scene.draw(edit frame, app.game, app.focus))
 }
 
-fn lake_with_panels(app: App) {
+fn lake_with_panels(app: App, columns: Int) {
   panels.above(app)
   lake(app)
-  panels.below(app)
+  panels.below(app, columns)
 }
 
 fn draw_banner(edit frame: Frame) {
@@ -144,7 +144,7 @@ fn confirm_new_week(edit app: App) {
   })
 }
 
-fn play(edit app: App) {
+fn play(edit app: App, columns: Int) {
   proved require app.screen is :playing
 
   // Whatever is pressed, the timer is asked, and each of its beats is one tick, short of a pause.
@@ -153,7 +153,7 @@ fn play(edit app: App) {
   claim app.screen is :paused
     or app.game.ticks == old app.game.ticks + if ui.every returned true { 1 } else { 0 }
 
-  lake_with_panels(app)
+  lake_with_panels(app, columns)
   for (key, command) in commands {
     if ui.is_pressed(key) { app.obey(command) }
   }
@@ -166,8 +166,8 @@ fn play(edit app: App) {
   if ui.every("tick", 1s / ticks_per_second) { app.tick() }
 }
 
-fn pause(edit app: App) {
-  lake_with_panels(app)
+fn pause(edit app: App, columns: Int) {
+  lake_with_panels(app, columns)
   ui.dialog("pause", "Paused", () => {
     if ui.is_pressed(:char('p'), help: "carry on") or ui.is_pressed(:escape) { app.resume() }
     restart_keys(edit app)

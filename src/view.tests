@@ -1,5 +1,6 @@
 import ./carrier { Heading }
 import ./game { Game }
+import ./mail { HouseId }
 import ./pilot { Pilot }
 
 // A Session runs the view with no terminal.
@@ -21,8 +22,8 @@ fn Player.wait(edit self, ticks: Int) {
   }
 }
 
-fn after_pressing(keys: Str) -> Player {
-  var player = Player { app: App.new(1), session: ui.Session.new((80, 24)) }
+fn after_pressing(keys: Str, route: RouteNumber = 1) -> Player {
+  var player = Player { app: App.new(route), session: ui.Session.new((80, 24)) }
   _ = player.screen()
   player.press(keys)
   player
@@ -395,4 +396,88 @@ test "w asks before it replaces an unfinished week, and only y agrees" {
   expect player.app.logbook == logbook and player.screen() == title_screen
   player.press("wy")
   expect player.app.logbook.week == Week.new(number) and player.screen().starts_with(" Monday ")
+}
+
+fn Player.pack(edit self, houses: [HouseId]) {
+  for house in houses {
+    pigeonhole = @app.game.route.rack.find(house) else panic("every house has a pigeonhole")
+    @press("{(pigeonhole + 1) % 10}")
+  }
+}
+
+fn Player.stay_aboard_for(edit self, days: Int) {
+  for _ in 0..days {
+    _ = @finish_day(none)
+    @press("\r")
+  }
+}
+
+test "a bundle shows its size in the rack and the satchel, and one swap earns both points" {
+  var player = on_tuesday()
+  expect player.screen().contains("Holt ×2") and not player.screen().contains("×1")
+  player.play_until(careful, game => game.box_in_reach() == some(1))
+  expect player.screen().contains("Satchel: [Holt ×2]") and player.screen().contains("Holt *")
+  expect player.screen().contains("Delivered 1/11")
+  player.press("\r")
+  expect player.screen().contains("Delivered 3/11") and player.screen().contains("Holt ✓")
+}
+
+test "a house with a parcel still astray isn't ticked off, and isn't called next again" {
+  var player = after_pressing("w")
+  _ = player.finish_day(Pilot { passes: [0], mix_ups: [(1, 0)] })
+  player.press("\r")
+  player.play_until(careful, game => game.mail.delivered() == 1)
+  screen = player.screen()
+  expect screen.contains("[✓]") and screen.contains("Lindgren ?") and screen.contains("Next: -")
+  expect not screen.lines()[1].contains("✓")
+  report_screen = player.finish_day(careful)
+  expect report_screen.contains("11 of 12") and report_screen.contains("Undelivered: Lindgren  ")
+  player.press("\r")
+  expect player.screen().contains("Lindgren ×2")
+}
+
+test "ten bundles of five fit the rack, and three fit the satchel" (route: RouteNumber) {
+  var player = after_pressing("w", route)
+  player.stay_aboard_for(4)
+  screen = player.screen()
+  expect screen.contains("Delivered 0/50   Collected 0/35")
+  for house in player.app.game.route.houses { expect screen.contains("{house.name} ×5") }
+  player.press("1234")
+  expect player.app.game.mail.satchel.size == 15 and player.screen().contains("The satchel is full")
+  player.press("1")
+  expect not player.screen().contains("The satchel is full")
+}
+
+// Three are packed, and one is taken back from each box of a headland.
+test "the satchel shows all of its bundles, up to the six that it can come to hold" (
+  route: RouteNumber,
+) {
+  var player = after_pressing("w", route)
+  player.stay_aboard_for(3)
+  thursday =
+    player.finish_day(Pilot { passes: [0, 1, 5, 6, 8, 9], mix_ups: [(2, 6), (3, 7), (4, 8)] })
+  names = player.app.game.route.houses.map(house => copy house.name)
+  expect thursday.contains("{names[6]} ×4 is in {names[2]}'s box.")
+  player.press("\r")
+  player.pack([0, 1, 5])
+  for box in 2..=4 {
+    player.play_until(
+      Pilot { passes: [0, 1], mix_ups: [(box, 0)] },
+      game => game.mail.stray_in(box) is none,
+    )
+    screen = player.screen()
+    expect screen.contains("[{names[0]} ×5] {names[1]} ×5")and screen.contains("{names[5]} ×5")
+    for taken_back in 6..=box + 4 { expect screen.contains("{names[taken_back]} ×4") }
+    outgoing = player.app.game.mail.satchel.count(letter => letter is :outgoing(_, _))
+    expect screen.contains("+{outgoing} out") == (outgoing > 0)
+    expect screen.contains("Next: {names[2..5].join(", ")}") and screen.contains("{names[9]} ×5")
+  }
+}
+
+test "a report with every parcel in a wrong box fits the smallest window" (route: RouteNumber) {
+  mix_ups = List.filled_by(10, box => (HouseId(box), HouseId((box + 5) % 10)))
+  var player = after_pressing("w", route)
+  screen = player.finish_day(Pilot { mix_ups })
+  expect screen.count("box.") == 10 and not screen.contains("…")
+  expect screen.contains("Letters delivered") and screen.contains("cast off")
 }
