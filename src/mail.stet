@@ -1,4 +1,5 @@
 // Where every letter is, and what it earns.
+import json { Json }
 import ./day { Day }
 
 part proofs/tally
@@ -62,6 +63,8 @@ pub type Leftovers { pub readonly aboard: List<Letter>, pub readonly posted: Lis
       :outgoing(from, _) => from == waiting.box
     }
   }
+
+pub Leftovers is Json
 
 pub const no_leftovers = Leftovers { aboard: [], posted: [] }
 

@@ -1,4 +1,5 @@
 // A working week: what one day hands on to the next, and how a finished week ranks.
+import json { Json }
 import ./day { Day }
 import ./game { Game }
 import ./mail { Leftovers, house_count, no_leftovers }
@@ -25,6 +26,8 @@ pub type Week {
   pub readonly tally: Tally,
   pub readonly leftovers: Leftovers,
 } where adds_up(day, tally, leftovers), "the mail doesn't add up"
+
+pub Week is Json
 
 // Every letter of the earlier days has been counted or is left over, and none is both.
 fn adds_up(day: Day, tally: Tally, leftovers: Leftovers) -> Bool {
@@ -68,6 +71,11 @@ pub spec fn Tally.beats(self, other: Tally) -> Bool {
 
 // All that outlasts a day: the week that's unfinished, and the best that's been finished.
 pub data Logbook { week: Week? = none, best: FinishedWeek? = none }
+
+pub Logbook is Json { is_saved = true }
+
+// A restart changes nothing.
+claim every logbook: Logbook { json.try_decode<Logbook>(json.encode(logbook)) == logbook }
 
 pub fn Logbook.keep_if_best(edit self, finished: FinishedWeek) {
   claim @week == old @week
