@@ -3,6 +3,7 @@ import ./advice
 import ./boat { Pace }
 import ./game { Command, Game, News }
 import ./route { RouteNumber }
+import ./save { Trouble }
 import ./scene
 import ./space { Point, ticks_per_second }
 import ./week { Logbook, Week }
@@ -22,6 +23,8 @@ pub type App {
   pub readonly focus: Point,
   pub readonly week: Week? = none,
   pub readonly logbook: Logbook,
+  pub readonly is_save_due: Bool = false,
+  pub readonly save_trouble: Trouble? = none,
   notice: Notice? = none,
 }
   // A run goes on by itself, so it never goes on with its hint hidden.
@@ -57,9 +60,10 @@ pub fn App.ask_for_week(edit self) {
 }
 
 pub fn App.begin_week(edit self) {
-  claim @logbook.best == old @logbook.best
+  claim @logbook.best == old @logbook.best and @is_save_due
 
   @logbook.week = Week.new(@game.route.number)
+  @is_save_due = true
   @continue_week()
 }
 
@@ -146,9 +150,9 @@ pub fn App.tick(edit self) {
   // Only the end of a week's day goes in the logbook, and it does so once.
   claim @week == old @week
   claim if old @screen is :playing and @screen is :report and @week is not none {
-    Logbook.end_day.calls.size == 1
+    Logbook.end_day.calls.size == 1 and @is_save_due
   } else {
-    @logbook == old @logbook
+    @logbook == old @logbook and @is_save_due == old @is_save_due
   }
 
   // Every command is the player's own.
@@ -160,7 +164,14 @@ pub fn App.tick(edit self) {
   @focus = scene.follow(@focus, scene.target_of(@game))
   if not @game.is_over() { return }
   @screen = :report
-  if @week is some(morning) { @logbook.end_day(morning, @game) }
+  morning = @week else return
+  @logbook.end_day(morning, @game)
+  @is_save_due = true
+}
+
+// Records how the latest attempt to read or write the save went.
+pub fn App.note_save(edit self, trouble: Trouble?) {
+  (@is_save_due, @save_trouble) = (false, trouble)
 }
 
 fn announce(edit notice: Notice?, news: News?, game: Game) {

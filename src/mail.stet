@@ -51,12 +51,14 @@ pub type Mail {
 // The mail that stays overnight.
 pub type Leftovers { pub readonly aboard: List<Letter>, pub readonly posted: List<Posted> }
   // No letter is here twice, and none has been counted.
+  // allow(slow-guard): a week has 85 letters, and a large file is refused unread
   claim every letter in @aboard {
     letter is :parcel(_, _)
       and @aboard.count(each => each == letter) == 1
       and @posted.count(each => each.letter == letter) == 0
   }
 
+  // allow(slow-guard): as above
   claim every waiting in @posted {
     @posted.count(each => each.letter == waiting.letter) == 1 and match waiting.letter {
       :parcel(to, _) => to != waiting.box

@@ -1,4 +1,4 @@
-// mailboat [--route N]
+// mailboat [--route N] [--save FILE]
 //
 // Plays The Mail Boat Jumper on the terminal.
 import cli
@@ -8,26 +8,52 @@ import terminal
 import extra/term_ui as ui
 import ./app { App }
 import ./route { RouteNumber }
+import ./save { SaveFile }
 import ./view
 
 // Leap from the mail boat, run the mail up each pier, and get back aboard.
 data Options {
   route: RouteNumber?,  // play this route, and not one chosen at random
+  save: cli.File?,      // keep the week and the best in this file
 }
 
-Options is cli.Cli { route as "--route N" }
+Options is cli.Cli { route as "--route N", save as "--save FILE" }
 
 // How long the program has to finish after a signal such as SIGTERM.
 const time_to_stop = 5s
 
+data State { app: App, file: SaveFile }
+
+fn State.load(number: RouteNumber, place: save.Place) -> State {
+  var file = SaveFile.new(place)
+  logbook = file.load() catch trouble {
+    var app = App.new(number)
+    app.note_save(trouble)
+    return State { app, file }
+  }
+
+  State { app: App.new(number, logbook), file }
+}
+
+// This follows every pass of the view, so a day is on the disk before its report is painted.
+fn State.save_if_due(edit self) {
+  claim SaveFile.store.calls.size == if old @app.is_save_due { 1 } else { 0 }
+  claim before SaveFile.store(_, logbook) { logbook == old @app.logbook }
+
+  if not @app.is_save_due { return }
+
+  // A signal mustn't cancel the save.
+  as_cleanup(() => @file.store(@app.logbook)) catch trouble { return @app.note_save(trouble) }
+  @app.note_save(none)
+}
+
 // Takes over the terminal, runs the view until it ends, and then puts the terminal back.
-fn run_on_screen(edit app: App) -> ui.Ending {
+fn run_on_screen(edit state: State) -> ui.Ending {
   (ending, received) = terminal.full_screen(time_to_stop, screen => with ScreenIo = screen.io() {
-    ui.run(
-      edit app,
-      ui.Options { uses_mouse: false },
-      (edit draft, edit provider) => with ui.View = edit provider { view.show(edit draft) },
-    )
+    ui.run(edit state, ui.Options { uses_mouse: false }, (edit draft, edit provider) => {
+      with ui.View = edit provider { view.show(edit draft.app) }
+      draft.save_if_due()
+    })
   })
 
   // If a signal stopped the program, it exits by that signal once main has returned.
@@ -35,10 +61,16 @@ fn run_on_screen(edit app: App) -> ui.Ending {
   ending
 }
 
-fn main() -> u8 {
+pub fn main() -> u8 {
   options = cli.read<Options>("mailboat") catch e { return cli.report(e) }
-  var app = App.new(options.route else view.any_route_number())
-  ending = run_on_screen(edit app) catch e {
+  place: save.Place = if options.save is some(file) {
+    :file(file.path())
+  } else {
+    save.usual_place()
+  }
+
+  var state = State.load(options.route else view.any_route_number(), place)
+  ending = run_on_screen(edit state) catch e {
     return io.report(1, "mailboat: can't use the terminal: {e}")
   }
 

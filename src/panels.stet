@@ -27,6 +27,10 @@ pub fn above(app: App) {
   mail = game.mail
   ui.row(gap: 3, padding: (1, 0), () => {
     ui.label(app.run_title(), style: bright)
+    if app.week is not none and app.save_trouble is not none {
+      ui.label("Can't save", style: urgent)
+    }
+
     ui.spacer()
     ui.label("Delivered {mail.delivered()}/{mail.parcel_total()}", style: strong)
     ui.label("Collected {mail.collected()}/{mail.outgoing_total()}", style: strong)

@@ -5,7 +5,7 @@ import settings
 import ./week { Logbook, Week }
 
 // A real save is a few kilobytes. This stops `--save` on the wrong file from filling the memory.
-const max_bytes = 1_000_000
+const max_bytes = 100_000
 
 // The screen is frozen while this game waits for another one to finish saving.
 const patience = 2s

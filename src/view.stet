@@ -36,6 +36,7 @@ const banner: [Str] = [
 ]
 
 const heading_style = Style { color: :yellow, bold: true }
+const warning_style = Style { color: :red, bold: true }
 
 pub fn any_route_number() -> RouteNumber {
   // The tests play every one of these.
@@ -93,6 +94,10 @@ fn describe_best(best: FinishedWeek) -> Text {
     + "{tally.times_fished_out} fished out, route {best.route}"
 }
 
+fn save_warning(app: App) {
+  if app.save_trouble is some(trouble) { ui.text(trouble.message, style: warning_style) }
+}
+
 fn title_page(app: App) {
   ui.canvas((edit frame) => {
     scene.draw(edit frame, app.game, app.focus)
@@ -113,6 +118,7 @@ fn title_page(app: App) {
     offer = app.logbook.week.map(week => "   c Continue {week_name(week)}") else ""
     ui.text("           w Begin a week{offer}", style: heading_style)
     if app.logbook.best is some(best) { ui.text(describe_best(best)) }
+    save_warning(app)
   })
 }
 
@@ -186,7 +192,11 @@ fn evening(edit app: App) {
       report.loose_ends(game)
       ui.label("")
       ui.label(advice.verdict(game), style: heading_style)
-      if app.week is some(morning) { report.week_so_far(morning, game) }
+      if app.week is some(morning) {
+        report.week_so_far(morning, game)
+        save_warning(app)
+      }
+
       ui.label("")
       if app.week is none { restart_keys(edit app) } else { next_day_keys(edit app) }
     },

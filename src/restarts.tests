@@ -1,0 +1,183 @@
+// Tests that run several games, one after another or at once, on a simulated machine.
+import tasks
+import extra/tui
+import server/scenarios { HostProcess, read_file, start_command, write_file }
+import ./game { Command, Game }
+import ./main
+import ./pilot { Pilot }
+import ./week { Logbook, Week }
+
+fn on_a_machine(settings: [Str] = ["HOME=/home/ada"], story: fn()) {
+  run_as_written()
+  scenarios.run(main.main, autostart: false, settings: settings, story)
+}
+
+fn start_game(arguments: Str) -> HostProcess {
+  process = start_command(arguments, has_terminal: true)
+  _ = tasks.sleep(1s)
+  process
+}
+
+fn screen_of(process: HostProcess) -> Text {
+  var screen = tui.Pane.new(80, 24, 0)
+  _ = screen.push(process.terminal_output().bytes)
+  screen.frame(0).text()
+}
+
+// Returns the screen as soon as it shows this text.
+fn wait_for(process: HostProcess, text: Str) -> Text {
+  var screen = tui.Pane.new(80, 24, 0), seen = 0, waited = 0ms
+  while not screen.frame(0).text().contains(text) {
+    expect waited < 1s
+    _ = tasks.sleep(1ms)
+    output = process.terminal_output()
+    _ = screen.push(output.bytes[seen..])
+    (seen, waited) = (output.size, waited + 1ms)
+  }
+
+  screen.frame(0).text()
+}
+
+fn press(process: HostProcess, keys: Str, until: Str) -> Text {
+  process.type_text(keys)
+  wait_for(process, until)
+}
+
+fn key_for(command: Command) -> Text {
+  match command {
+    :pick(pigeonhole) => "{(pigeonhole + 1) % 10}"
+    :steer(:north) => "\x1b[A"
+    :steer(:south) => "\x1b[B"
+    :steer(:east) => "\x1b[C"
+    :steer(:west) => "\x1b[D"
+    :jump => " "
+    :swap => "\r"
+  }
+}
+
+// Types the pilot's keys. `game` is the pilot's copy of the day that the process has just begun.
+fn type_along(process: HostProcess, edit game: Game, take pilot: Pilot, is_done: fn(Game) -> Bool) {
+  _ = tasks.sleep(20ms)  // The keys come between ticks.
+  while not is_done(game) {
+    if pilot.command(game) is some(command) {
+      process.type_text(key_for(command))
+      _ = game.obey(command)
+    }
+
+    _ = game.tick()
+    _ = tasks.sleep(50ms)
+  }
+}
+
+test "quitting goes back to the morning, and a kill as the report appears keeps the day"
+    with scenarios {
+  set_time_limit(300s)
+  on_a_machine(() => {
+    first = start_game("--route 1")
+    _ = press(first, "w", until: "Delivered")
+    var game = Week.new(1).morning(), logbook = Logbook {}
+    type_along(first, edit game, Pilot { passes: [1] }, now => now.is_over())
+    _ = wait_for(first, "Route 1, Monday")
+    morning = press(first, "\r", until: "Delivered")
+    expect morning.contains("Holt ×2") and morning.contains("Delivered 0/11")
+    logbook.end_day(Week.new(1), game)
+    tuesday = logbook.week else panic("Monday leads to Tuesday")
+    game = tuesday.morning()
+    type_along(first, edit game, Pilot {}, now => now.mail.delivered() == 1)
+    expect screen_of(first).contains("Delivered 1/11")
+    first.type_text("q")
+    expect first.wait_for_exit(1s) == 0
+
+    second = start_game("--route 77")
+    expect screen_of(second).contains("c Continue route 1's Tuesday")
+    expect press(second, "c", until: "Delivered") == morning
+    game = tuesday.morning()
+    type_along(second, edit game, Pilot {}, now => now.is_over())
+    _ = wait_for(second, "20 of 20 delivered, 19 on time")
+    second.signal(:kill)
+    expect press(start_game(""), "c", until: "Delivered").starts_with(" Wednesday ")
+  })
+}
+
+test "a week is saved as it begins, where README.md says" with scenarios {
+  (setting, arguments, path) = each(
+    ("OTHER=1", "", "/home/ada/.local/state/mailboat/week.json"),
+    ("XDG_STATE_HOME=/state", "", "/state/mailboat/week.json"),
+    ("OTHER=1", "--save mine", "mine"),
+  )
+
+  on_a_machine(["HOME=/home/ada", setting], () => {
+    process = start_game("--route 5 {arguments}")
+    expect not press(process, "w", until: "Monday").contains("Can't save")
+    process.signal(:kill)
+    expect read_file(path) is not none
+    expect screen_of(start_game(arguments)).contains("c Continue route 5's Monday")
+  })
+}
+
+test "a single route saves nothing" with scenarios {
+  set_time_limit(300s)
+  on_a_machine(() => {
+    process = start_game("--save mine")
+    process.type_text("3")
+    _ = tasks.sleep(130s)
+    expect screen_of(process).contains("Letters delivered")
+    process.type_text("nq")
+    expect process.wait_for_exit(1s) == 0 and read_file("mine") is none
+  })
+}
+
+test "after Friday, a fresh start shows the best and has nothing to continue" with scenarios {
+  set_time_limit(300s)
+  on_a_machine(() => {
+    write_file(
+      "mine",
+      `{"week":{"route":1,"day":"friday","leftovers":{"aboard":[],"posted":[]},`
+        + `"tally":{"delivered":40,"on_time":40,"collected":28,"times_fished_out":0}}}`,
+    )
+    process = start_game("--save mine")
+    _ = press(process, "c", until: "Delivered")
+    var game = Game.new(1, :express, :friday)
+    type_along(process, edit game, Pilot {}, now => now.is_over())
+    _ = wait_for(process, "The whole week")
+    process.signal(:kill)
+    best = "Best week: 50 delivered, 50 on time, 35 collected, 0 fished out, route 1"
+    next = start_game("--save mine")
+    expect screen_of(next).contains(best) and not screen_of(next).contains("Continue")
+    _ = press(next, "w", until: "Monday")
+    expect screen_of(start_game("--save mine")).contains(best)
+  })
+}
+
+test "with junk for a save, the title says so, and Monday leads to Tuesday" with scenarios {
+  set_time_limit(300s)
+  on_a_machine(() => {
+    write_file("mine", "junk")
+    process = start_game("--route 1 --save mine")
+    expect screen_of(process).contains("The save can't be read")
+    process.type_text("w")
+    _ = tasks.sleep(190s)
+    screen = screen_of(process)
+    expect screen.contains("Route 1, Monday") and screen.contains("The save can't be read")
+    expect press(process, "\r", until: "Delivered").starts_with(" Tuesday   Can't save")
+      and read_file("mine") == "junk"
+  })
+}
+
+test "with nowhere to save, the week says so as it begins, and goes on" with scenarios {
+  on_a_machine([], () => {
+    process = start_game(each("--save no/such/folder", ""))
+    expect press(process, "w", until: "Monday").starts_with(" Monday   Can't save")
+    screen = press(process, "pn", until: "Cast off")
+    expect screen.contains("The save can't be written") and screen.contains("c Continue")
+  })
+}
+
+test "a game that was already open doesn't replace another's week unasked" with scenarios {
+  on_a_machine(() => {
+    (first, second) = (start_game("--route 1"), start_game("--route 2"))
+    _ = press(first, "w", until: "Monday")
+    expect press(second, "wpn", until: "Continue").contains("Another game has saved its own week")
+    expect screen_of(start_game("")).contains("c Continue route 1's Monday")
+  })
+}
