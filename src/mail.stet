@@ -151,7 +151,25 @@ pub fn Mail.overnight(self) -> Leftovers {
 
   var aboard = @aboard.filter(letter => letter is :parcel(_, _))
   var posted = @posted.filter(each => not each.letter.is_for(each.box))
-  for letter in @satchel {
+  spec racked = aboard
+  spec boxed = posted
+  for done, letter in @satchel {
+    // So far, each letter from the satchel has been added once.
+    invariant every one: Letter {
+      aboard.count(each => each == one) + posted.count(each => each.letter == one)
+        == racked.count(each => each == one)
+          + boxed.count(each => each.letter == one)
+          + @satchel[..done].count(each => each == one)
+    }
+
+    invariant every each: Posted {
+      posted.has(each)
+        == (boxed.has(each)
+          or each.letter is :outgoing(from, _)
+            and from == each.box
+            and @satchel[..done].has(each.letter))
+    }
+
     match letter {
       :parcel(_, _) => aboard.push(letter)
       :outgoing(from, _) => posted.push(Posted { letter, box: from })

@@ -114,6 +114,7 @@ pub fn Logbook.end_day(edit self, week: Week, today: Game) {
 
   tally = week.tally_with(today)
   if week.day.next() is some(day) {
+    // allow(slow-guard): the mail is added up once a day
     @week = Week { route: week.route, day, tally, leftovers: today.mail.overnight() }
   } else {
     @week = none

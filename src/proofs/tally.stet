@@ -24,8 +24,14 @@ proof fn each_letter_is_collected_once(mail: Mail) {
     == every_day.sum(day => every_house.count(house => mail.aboard.has(:outgoing(house, day))))
 
   outgoing_by_house(mail.aboard)
-  prove every letter: Letter {
-    mail.aboard.count(each => each == letter) == if mail.aboard.has(letter) { 1 } else { 0 }
+  prove every day: Day {
+    every_house.sum(house => mail.aboard.count(each => each == :outgoing(house, day)))
+      == every_house.count(house => mail.aboard.has(:outgoing(house, day)))
+  } by {
+    prove every house: HouseId {
+      mail.aboard.count(each => each == :outgoing(house, day))
+        == if mail.aboard.has(:outgoing(house, day)) { 1 } else { 0 }
+    }
   }
 }
 
@@ -37,11 +43,22 @@ proof fn each_parcel_scores_once(mail: Mail) {
     })))
 
   deliveries_by_house(mail.posted)
-  prove every delivery: Posted {
-    mail.posted.count(each => each == delivery) == if mail.posted.has(delivery) { 1 } else { 0 }
+  prove every day: Day {
+    every_house.sum(
+      house => mail.posted.count(each => each == Posted { letter: :parcel(house, day), box: house })
+    )
+      == every_house.count(house => mail.posted.has(Posted {
+        letter: :parcel(house, day),
+        box: house,
+      }))
   } by {
-    prove mail.posted.count(each => each == delivery)
-      <= mail.posted.count(each => each.letter == delivery.letter)
+    prove every house: HouseId {
+      spec delivery = Posted { letter: :parcel(house, day), box: house }
+      mail.posted.count(each => each == delivery) == if mail.posted.has(delivery) { 1 } else { 0 }
+    } by {
+      prove mail.posted.count(each => each == Posted { letter: :parcel(house, day), box: house })
+        <= mail.posted.count(each => each.letter == :parcel(house, day))
+    }
   }
 }
 
