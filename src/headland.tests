@@ -3,6 +3,7 @@ import ./advice
 import ./app { App }
 import ./boat { Pace }
 import ./carrier { Carrier, Heading, landing_from }
+import ./day { Day }
 import ./game { Command, Game }
 import ./mail { HouseId, Letter }
 import ./pilot { Pilot }
@@ -413,7 +414,9 @@ fn check_deliveries(take app: App) {
   column = before.carrier.at.cell().column + if is_running_on { 1 } else { 0 }
   for id in advice.houses_due(before) {
     is_ahead = before.route.houses[id].reach.right >= column
-    if is_ahead and before.mail.carried().has(id) { expect app.game.mail.is_delivered(id) }
+    for letter in before.mail.satchel {
+      if is_ahead and letter.is_for(id) { expect app.contents(id).has(letter) }
+    }
   }
 }
 
@@ -425,16 +428,7 @@ fn App.tick_with(edit self, edit pilot: Pilot) {
 // Each key comes after a delay, which is counted in ticks ashore.
 type Strays = List<(u8, Command)> where it.size <= 16
 
-test "on any route, and after any stray keys, following the hints never leaves me stuck" (
-  number: RouteNumber,
-  pace: Pace,
-  houses_served: HouseId,
-  strays: Strays,
-) {
-  set_time_limit(120s)
-  var app = App.new(number), pilot = Pilot {}
-  app.cast_off(pace)
-  while app.game.mail.delivered() < houses_served { app.tick_with(edit pilot) }
+fn check_hints_after_strays(take app: App, take pilot: Pilot, strays: Strays) {
   for (delay, stray) in strays {
     var ticks_ashore = 0
     while ticks_ashore <= delay and not app.game.is_over() {
@@ -449,4 +443,39 @@ test "on any route, and after any stray keys, following the hints never leaves m
     check_way_back(app)
     check_deliveries(app)
   }
+}
+
+test "on any route, and after any stray keys, following the hints never leaves me stuck" (
+  number: RouteNumber,
+  pace: Pace,
+  houses_served: HouseId,
+  strays: Strays,
+) {
+  set_time_limit(120s)
+  var app = App.new(number), pilot = Pilot {}
+  app.cast_off(pace)
+  while app.game.mail.delivered() < houses_served { app.tick_with(edit pilot) }
+  check_hints_after_strays(app, pilot, strays)
+}
+
+test "nor do they later in a week, with bundles aboard and in the wrong boxes" (
+  number: RouteNumber,
+  day: Day,
+  mix_ups: List<(HouseId, HouseId)>,
+  houses_passed: HouseId,
+  strays: Strays,
+) {
+  set_time_limit(120s)
+  var app = App.new(number)
+  app.begin_week()
+  while app.game.day != day {
+    var careless = Pilot { mix_ups, leaves_strays_for_later: true }
+    while app.screen is :playing { app.tick_with(edit careless) }
+    app.continue_week()
+  }
+
+  var pilot = Pilot { leaves_strays_for_later: true }
+  column = app.game.route.houses[houses_passed].box.column - 20
+  while app.game.boat().bow.cell().column < column { app.tick_with(edit pilot) }
+  check_hints_after_strays(app, pilot, strays)
 }

@@ -49,6 +49,11 @@ test "a perfect week" {
   expect logbook.week is none and logbook.play_on() == (50, 50, 35, 0)
 }
 
+test "a week on any route can be perfect" (route: RouteNumber) {
+  var logbook = Logbook { week: Week.new(route) }
+  expect logbook.play_on() == (50, 50, 35, 0)
+}
+
 test "a house that's passed on Monday gets both parcels on Tuesday, one of them late" {
   var logbook = new_week()
   expect logbook.play_day(Pilot { passes: [holt] }).counts() == "9/10 6/7"
