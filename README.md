@@ -1,10 +1,11 @@
 # The Mail Boat Jumper
 
-A terminal game. Leap from a boat that never stops, run the mail up each pier, and get back aboard before the stern slides past. A route has ten houses and takes about two minutes. It ends with the letters delivered, the outgoing mail collected and the times that you were fished out.
+A terminal game. Leap from a boat that never stops, run the mail up each pier, and get back aboard before the stern slides past. A route has ten houses and takes about two minutes. It ends with the letters delivered, the outgoing mail collected and the times that you were fished out. Or work a week, in which today's mistakes are tomorrow's mail.
 
     stet build
     tmp/main                # a route chosen at random
     tmp/main --route 1916   # the same route every time
+    tmp/main --save FILE    # keep the week somewhere else
 
 It needs a UTF-8 terminal of at least 80 by 24, and looks best with 256 colors.
 
@@ -17,7 +18,7 @@ Choose a pace on the title screen. The Sunday cruise is the slowest, and marks w
 | Space | Springs from the bow, hops a dog, or leaps from a pier |
 | Arrows | Runs until the way ends. The opposite arrow stops you |
 | Enter or `e` | Swaps the mail at a box |
-| `p` or Esc | Pauses. Then `r` starts again, and `n` draws a new route |
+| `p` or Esc | Pauses. Then `r` starts the route or the day again, and `n` draws a new route |
 | `q` | Quits |
 
 - Find the next house's name in the rack, and jump *before* its pier, since you keep the boat's speed.
@@ -26,6 +27,24 @@ Choose a pace on the title screen. The Sunday cruise is the slowest, and marks w
 - A sleeping dog, `U-.-U`, trips you unless you hop it.
 - Wet planks, `≈`, give no grip. You skid when you land on them, and slide off the end unless you leap.
 - At a headland, pack all three parcels and stay ashore. The lighthouse has no pier, and the lane is quicker than the boat's way around.
+
+## A week
+On the title, `w` begins a week on the route shown, and `c` continues an unfinished one.
+
+| Day | Pace | Weather |
+|-|-|-|
+| Monday | Sunday cruise | The route as it is |
+| Tuesday | Weekday | A dog on every pier |
+| Wednesday | Weekday | Rain, and every pier wet |
+| Thursday | Weekday | Fog, beyond 12 columns |
+| Friday | Express | Tuesday's dogs and Wednesday's rain |
+
+- Each morning brings a parcel for every house, and seven outgoing letters. What you don't deliver or collect stays where it is, and what's in the satchel goes back to the rack or to its sender's box.
+- One house's parcels in one place are a bundle, such as `Holt ×2`, which takes one key, one place in the satchel and one swap. Each parcel earns a point, and is on time if it's delivered on the day that it came aboard.
+- Each evening has a report, and Enter casts off again. A finished day can't be replayed.
+- The title shows your best week: most delivered, then most on time, then most collected, then fewest swims.
+
+The week and the best are saved when a week begins and as each day ends, in `$XDG_STATE_HOME/mailboat/week.json`, or else `~/.local/state/mailboat/week.json`. `--save FILE` chooses another file, in a folder that exists. Quitting mid-day goes back to that morning. If the save can't be read or written, the game says so, leaves it alone and goes on unsaved. A single route saves nothing.
 
 ## What's proved
 **The boat**
@@ -42,10 +61,17 @@ Choose a pace on the title screen. The Sunday cruise is the slowest, and marks w
 
 **The mail**
 - Every letter is in exactly one place: aboard, in the satchel or in a box.
-- The score is the number of houses that have their own parcels. A parcel gets there only from the satchel, while that box is in reach, and is never taken out again.
+- The day's score is the number of parcels in their own boxes, each counted once. A parcel gets there only from the satchel, while that box is in reach, and no command takes it out again.
 - A box is in reach only on foot, and within three columns and two rows. A pier's box is reached from just its top plank and the lane above that, and a lighthouse's can be reached from the last two rows of its path.
-- Coming aboard, even from a swim, empties the satchel onto the boat. "Collected" is the number of houses whose outgoing letter is aboard, and changes only then.
-- The swap command takes out all that isn't addressed to the box in reach, delivers its parcel if that's in hand, and touches no other box. So a parcel in the wrong box comes back with one swap. Nothing else leaves the satchel in that swap, except that box's own parcel.
+- Coming aboard, even from a swim, empties the satchel onto the boat. "Collected" is the number of outgoing letters aboard, and changes only then.
+- The swap command takes out all that isn't addressed to the box in reach, delivers the whole of its bundle if that's in hand, and touches no other box. So a parcel in the wrong box comes back with one swap. Nothing else leaves the satchel in that swap, except that box's own parcels.
+
+**The week**
+- At night, each of the day's letters has been counted or is left over, and never both. A parcel in a wrong box stays in that box.
+- A morning's mail is just the leftovers that it's given, a new parcel for each house and a new letter for each sender. The day begins at the bow, with nothing counted.
+- A day's end puts the next morning in the logbook, with those leftovers, and asks for a save. After Friday there's nothing to continue. No command, and no other tick, changes the logbook, and nor does starting again, going to the title or playing a single route.
+- A finished week replaces the best exactly when it's better, in the order above.
+- The logbook reads back from its JSON unchanged. Merging it with a save keeps the better of the two best weeks, and any unfinished week that isn't listed as this game's own.
 
 **The words and the timer**
 - While the hint or the news has the word "Enter" in it, the swap command delivers a parcel or takes a wrong one back, and no command puts a letter in the wrong box.
@@ -58,13 +84,16 @@ The proofs begin at commands and timer beats, and end at numbers and lines of te
 
 - Which key gives which command, and everything that's drawn, including that the hint, the news and the counts reach the screen.
 - That the terminal library runs the view and keeps the beat. Keys are held down against the timer in the view, in `main` and in the built game.
-- That routes can be finished dry and with all their mail. A scripted player does so on all 9999 that the game draws, at every pace. Higher numbers, which only `--route` gives, are sampled.
+- That routes can be finished dry and with all their mail. A scripted player does so on all 9999 that the game draws, at every pace and on every day of the week. Higher numbers, which only `--route` gives, are sampled.
+- That each morning is given the leftovers of the night before, and the week's four counts, including what's on time. Weeks with stray keys are compared with a ledger of every letter. That the counts and the leftovers add up is also checked at every day's end but Friday's, and whenever a save is read.
+- The file itself: that a day is on the disk before its report shows, that a bad save is left alone, and which weeks are a game's own. Tests use kills, power cuts, a failing disk and two games at once.
+- Each day's dogs, rain and fog, whom the reports name, that bundles are packed whole, and that every line fits.
 - The shape of a detour, the boat's speed across the water there, and that it clears the shore.
-- The hints' arrows and keys. The first arrow is tried from every spot on route 1's first headland, and the keys at its three boxes, with each order of packing. On drawn routes, a player who presses stray keys and then only obeys the line that's shown, be it news or a hint, gets back aboard, by way of the lake if need be, unless the route ends first.
+- The hints' arrows and keys. The first arrow is tried from every spot on route 1's first headland, and the keys at its three boxes, with each order of packing. On drawn routes and on any day of a week, a player who presses stray keys and then only obeys the line that's shown, be it news or a hint, gets back aboard, by way of the lake if need be, unless the route ends first.
 - That what's said in the air is true of where the jump ends. Space is tried on every tick of scripted runs of route 1.
 - That news is shown only while it's true.
 - Running, dogs, wet planks, packing, and where the route ends.
 - That nothing panics. Arithmetic, indexes and the rule that detours don't overlap are checked at run time.
 
 ## The code
-`src/game.stet` joins the rules in `mail`, `boat`, `route` and `carrier`, none of which knows about the screen. `scene` draws the lake, `advice` and `panels` make the text around it, and `app` and `view` have the screens and the keys. `src/proofs` has the lemmas that the claims in `boat` and `mail` need.
+`src/game.stet` joins the rules in `mail`, `boat`, `route` and `carrier`, none of which knows about the screen. `day` lists the weather, `week` joins the days and has the logbook, and `save` keeps that in a file. `scene` draws the lake, `advice`, `panels` and `report` make the text around it, and `app` and `view` have the screens and the keys. `src/proofs` has the lemmas that the claims in `boat` and `mail` need.
