@@ -101,6 +101,13 @@ pub fn Mail.new(
         or each.letter == :outgoing(each.box, today) and senders.has(each.box))
   }
 
+  // A flag is up for a new letter, or for one that's still waiting.
+  claim every house: HouseId {
+    result.has_outgoing(house)
+      == (senders.has(house)
+        or leftovers.posted.any(each => each.letter is :outgoing(from, _) and from == house))
+  }
+
   claim result.satchel.is_empty() and result.delivered() == 0 and result.collected() == 0
 
   var aboard = leftovers.aboard, posted = leftovers.posted
