@@ -1,7 +1,7 @@
 # Notes
 
 ## Open questions
-- Should an evening's report ignore Enter for a moment? Enter both swaps and casts off, so someone who is still swapping ashore as the day ends can skip the report unread. Today it works at once, as the ticket says.
+- Has a pier been passed once no jump can reach it? "Next:" moves on at that moment, when the bow is beyond the first plank but may be alongside the pier for up to 0.6 seconds more. Today it has, so `f` goes by "Next:" and skips to the pier after.
 
 ## Rules that must always hold
 1. The boat never stops or waits for me, whatever I press.
@@ -16,6 +16,8 @@
 10. Following the hint's arrows and keys never leaves me stuck, even once I've missed the boat.
 11. However the game is stopped, I keep my best week and every day that was saved.
 12. Every line fits 80 columns, whatever is in the satchel.
+13. A skip never carries me past a pier that's still due a parcel.
+14. A skip by itself moves no letter and changes no count, short of ending the day.
 
 ## Other rules
 - Only deliveries are points. Outgoing mail is a count of its own, and a letter counts once it's aboard.
@@ -34,6 +36,7 @@
 - The news of a wrong delivery offers Enter only while the carrier is at that box. A swap takes 0.4 seconds, and Enter does nothing, and isn't offered, until it's over.
 - The hints lead to the next house whose parcel is in the satchel, and never back to one that's been passed.
 - Only the bow can be jumped from. The carrier walks there unprompted after coming aboard.
+- A skip leaves the game just as waiting would, on the first tick that the bow is 15 columns west of the next pier. News ages by the time that's skipped. From there until "Next:" moves on, `f` does nothing.
 - The carrier lands running. A turn that's asked for early waits until there's a way to take it, and a sideways turn at a run waits for the lane.
 - A dry edge stops a run. A leap into a bush or a wall is refused, and one into the lake isn't.
 - A dog that's tripped over costs 0.8 seconds, and then stays out of the way.
@@ -44,6 +47,7 @@
 - A pigeonhole shows `*` if any of its house's parcels are in the satchel, or else the bundle that's in it. An empty one shows `?` while any are in a wrong box. It and the chart show `✓` only once all are delivered, and a box does as soon as it has one of its own.
 - A house stops being "Next" once it has had a parcel that day, and no more of its own are aboard or in the satchel.
 - A satchel that doesn't fit its row goes on to a second, which the lake gives up.
+- For its first second, an evening's report, Friday's too, neither offers Enter nor takes it, and a press in that second isn't remembered. Its other keys work at once. If the window gets too small during that second, it begins again when the report is back.
 - On Friday's report, Enter goes back to the title. Only `y` replaces an unfinished week.
 - A save can't be read if it's empty, has a field that this version doesn't know, or has mail that doesn't add up. The game makes its own folder when it first saves, but not a folder that `--save` names.
 - After a save fails, each later one is still tried. Until the game is closed, the title offers the unsaved week and shows the unsaved best.
