@@ -1,6 +1,6 @@
 // What the player needs to know next, in words.
 import ./boat { bow_to_stern }
-import ./carrier { landing_from, leap_ticks }
+import ./carrier { leap_ticks }
 import ./game { Game, News }
 import ./mail { HouseId, Mail, bundle_size, satchel_room }
 import ./route { Ground, House, Pier, lane_row, pier_end_row }
@@ -14,16 +14,10 @@ pub fn bundle_name(game: Game, house: HouseId, size: Int) -> Text {
 }
 
 // Returns the pier that the carrier is on, or else the next one to the east. From the boat, that's
-// the next one that can be reached and is due a parcel.
+// the next one to jump to.
 fn next_pier(game: Game) -> Pier? {
-  if not game.carrier.is_aboard() {
-    return game.route.piers.first_where(pier => pier.area.right >= game.carrier.at.cell().column)
-  }
-
-  landing = landing_from(game.boat()).cell()
-  game.route.piers.first_where(
-    pier => pier.area.right >= landing.column and game.mail.is_due(pier.house)
-  )
+  if game.carrier.is_aboard() { return game.pier_ahead() }
+  game.route.piers.first_where(pier => pier.area.right >= game.carrier.at.cell().column)
 }
 
 // Returns the houses that still want their parcels, on this trip ashore or the next one.

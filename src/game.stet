@@ -1,10 +1,13 @@
 // One run of a route: what the player's commands do, and what happens on each tick.
 import ./boat { Boat, Pace }
-import ./carrier { Carrier, Event, Heading }
+import ./carrier { Carrier, Event, Heading, landing_from }
 import ./day { Day }
 import ./mail { HouseId, Leftovers, Mail, Posted, house_count, no_leftovers }
-import ./route { Route, RouteNumber }
+import ./route { Pier, Route, RouteNumber }
 import ./space { Area }
+
+// A skip leaves the bow this many columns west of a pier's first plank.
+const approach_columns = 15
 
 pub type Pigeonhole = Int where 0 <= it < house_count
 
@@ -89,6 +92,12 @@ pub fn Game.box_in_reach(self) -> HouseId? {
   }
 
   if @carrier.is_on_foot() { @route.box_in_reach(@carrier.at.cell()) } else { none }
+}
+
+// Returns the first pier that's due a parcel, and that a jump from the bow could still reach.
+pub fn Game.pier_ahead(self) -> Pier? {
+  landing = landing_from(@boat()).cell()
+  @route.piers.first_where(pier => pier.area.right >= landing.column and @mail.is_due(pier.house))
 }
 
 pub fn Game.obey(edit self, command: Command) -> News? {
@@ -284,6 +293,21 @@ pub fn Game.tick(edit self) -> News? {
   if event is :fished_out { @times_fished_out += 1 }
   if event is :boarded | :fished_out { @mail.unload() }
   :moved(event)
+}
+
+// Lets the ride to the next pier go by, or to the post office if no pier is left. Returns false if
+// there's no ride to skip.
+pub fn Game.skip(edit self) -> Bool {
+  if not @carrier.is_aboard() { return false }
+  started = @ticks
+  if @pier_ahead() is some(pier) {
+    stop_column = pier.area.left - approach_columns
+    while @boat().bow.cell().column < stop_column { _ = @tick() }
+  } else {
+    while not @is_over() { _ = @tick() }
+  }
+
+  @ticks > started
 }
 
 // A dog that's been woken keeps out of the way.

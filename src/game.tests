@@ -1,4 +1,5 @@
 import ./mail { Letter }
+import ./pilot { Pilot }
 
 fn Game.wait(edit self, ticks: Int) -> List<News> {
   var all_news = List<News>()
@@ -134,4 +135,45 @@ test "a leap clears a dog and leaves it asleep" {
   _ = game.obey(:jump)
   expect game.wait(24) == [News.moved(:landed)]
   expect game.woken_dogs.is_empty() and game.box_in_reach() == some(1)
+}
+
+test "a skip ends 15 columns before the first pier, and another goes no further" {
+  var game = Game.new(1, each(Pace.all))
+  expect game.skip() and game.boat().bow.cell().column == 42
+  waiting = copy game
+  expect not game.skip() and game == waiting
+}
+
+test "a skip stays put for as long as a jump could reach the pier" {
+  var game = Game.new(1, each(Pace.all))
+  _ = game.skip()
+
+  // The pier's last plank is at column 63.
+  while landing_from(game.boat()).cell().column <= 63 {
+    expect not game.skip()
+    _ = game.tick()
+  }
+
+  expect game.skip() and game.boat().bow.cell().column == 103
+}
+
+test "a short skip leaves the carrier part of the way to the bow" {
+  // The swim ends at the stern, with the bow at column 40.
+  var game = Game.new(1, :weekday)
+  _ = game.wait(96)
+  _ = game.obey(:jump)
+  _ = game.wait(62)
+  expect game.carrier.stance == :aboard(2600)
+  expect game.skip() and game.carrier.stance == :aboard(1800)
+}
+
+test "a skip goes by a pier that was served on foot ahead of the boat" {
+  var game = Game.new(1, :sunday), pilot = Pilot {}
+  while not game.mail.is_delivered(4) { pilot.play_tick(edit game) }
+
+  // The carrier leaps in without waiting for the boat, which is still rounding the headland.
+  _ = game.run_down_and_leap()
+  _ = game.wait(50)
+  expect game.times_fished_out == 1 and game.boat().bow.cell().column < 261
+  expect game.skip() and game.boat().bow.cell().column == game.route.piers[4].area.left - 15
 }
