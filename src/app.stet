@@ -162,7 +162,16 @@ pub fn App.tick(edit self) {
   news = @game.tick()
   announce(edit @notice, news, @game)
   @focus = scene.follow(@focus, scene.target_of(@game))
-  if not @game.is_over() { return }
+  if @game.is_over() { @end_run() }
+}
+
+pub fn App.skip(edit self) {
+  if @screen is not :playing or not @game.skip() { return }
+  @focus = scene.target_of(@game)
+  if @game.is_over() { @end_run() }
+}
+
+fn App.end_run(edit self) {
   @screen = :report
   morning = @week else return
   @logbook.end_day(morning, @game)

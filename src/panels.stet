@@ -12,7 +12,7 @@ const pigeonhole_width = 16
 const gauge_width = 10
 const countdown_width = 26
 
-const key_list = "1-0 parcel   Space jump   Arrows run   Enter swap   p pause   q quit"
+const key_list = "1-0 parcel   Space jump   Arrows run   Enter swap   f skip   p pause   q quit"
 
 const plain = Style {}
 const faint = Style { dim: true }

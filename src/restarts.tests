@@ -99,6 +99,26 @@ test "quitting goes back to the morning, and a kill as the report appears keeps 
   })
 }
 
+test "a kill as a skip brings up the report keeps the day" with scenarios {
+  set_time_limit(300s)
+  on_a_machine(() => {
+    process = start_game("--route 1")
+    _ = press(process, "w", until: "Delivered")
+    var game = Week.new(1).morning()
+    type_along(
+      process,
+      edit game,
+      Pilot {},
+      now => now.mail.delivered() == 10 and now.carrier.is_aboard(),
+    )
+    screen = press(process, "f", until: "10 of 10 delivered")
+    process.signal(:kill)
+    expect screen.contains("7 of 7 collected, 0 fished out")
+    morning = press(start_game(""), "c", until: "Delivered")
+    expect morning.starts_with(" Tuesday ") and morning.contains("Delivered 0/10   Collected 0/7")
+  })
+}
+
 test "a week is saved as it begins, where README.md says" with scenarios {
   (setting, arguments, path) = each(
     ("OTHER=1", "", "/home/ada/.local/state/mailboat/week.json"),

@@ -157,7 +157,11 @@ fn play(edit app: App, columns: Int) {
   claim ui.every.calls.size == 1
   claim before ui.every(name, period) { name == "tick" and period == 50ms }
   claim app.screen is :paused
-    or app.game.ticks == old app.game.ticks + if ui.every returned true { 1 } else { 0 }
+    or app.game.ticks >= old app.game.ticks + if ui.every returned true { 1 } else { 0 }
+
+  // Only `f` moves the boat any further.
+  claim ui.is_pressed(key: :char('f')) returned true
+    or app.game.ticks <= old app.game.ticks + if ui.every returned true { 1 } else { 0 }
 
   lake_with_panels(app, columns)
   for (key, command) in commands {
@@ -168,6 +172,7 @@ fn play(edit app: App, columns: Int) {
     if ui.is_pressed(:char(Char(key))) { app.obey(:pick(pigeonhole)) }
   }
 
+  if ui.is_pressed(:char('f')) { app.skip() }
   if ui.is_pressed(:char('p')) or ui.is_pressed(:escape) { app.pause() }
   if ui.every("tick", 1s / ticks_per_second) { app.tick() }
 }
