@@ -10,6 +10,9 @@ import ./week { Logbook, Week }
 
 pub type Screen = title | confirming | playing | paused | report
 
+// An evening's report takes Enter only once it's settled.
+pub type ReportStage = unpainted | fresh | settled
+
 const notice_ticks = ticks_per_second * 3 / 2
 
 // News is worded each time that it's shown, so that an offer in it can't go stale.
@@ -23,6 +26,7 @@ pub type App {
   pub readonly focus: Point,
   pub readonly week: Week? = none,
   pub readonly logbook: Logbook,
+  pub readonly report_stage: ReportStage = :unpainted,
   pub readonly is_save_due: Bool = false,
   pub readonly save_trouble: Trouble? = none,
   notice: Notice? = none,
@@ -172,11 +176,13 @@ pub fn App.skip(edit self) {
 }
 
 fn App.end_run(edit self) {
-  @screen = :report
+  (@screen, @report_stage) = (:report, :unpainted)
   morning = @week else return
   @logbook.end_day(morning, @game)
   @is_save_due = true
 }
+
+pub fn App.age_report(edit self, stage: ReportStage) { @report_stage = stage }
 
 // Records how the latest attempt to read or write the save went.
 pub fn App.note_save(edit self, trouble: Trouble?) {

@@ -78,6 +78,10 @@ test "quitting goes back to the morning, and a kill as the report appears keeps 
     var game = Week.new(1).morning(), logbook = Logbook {}
     type_along(first, edit game, Pilot { passes: [1] }, now => now.is_over())
     _ = wait_for(first, "Route 1, Monday")
+    _ = tasks.sleep(500ms)
+    first.type_text("\r")  // This is too soon.
+    _ = tasks.sleep(2s)
+    expect screen_of(first).contains("Route 1, Monday") and screen_of(first).contains("cast off")
     morning = press(first, "\r", until: "Delivered")
     expect morning.contains("Holt ×2") and morning.contains("Delivered 0/11")
     logbook.end_day(Week.new(1), game)
@@ -116,6 +120,33 @@ test "a kill as a skip brings up the report keeps the day" with scenarios {
     expect screen.contains("7 of 7 collected, 0 fished out")
     morning = press(start_game(""), "c", until: "Delivered")
     expect morning.starts_with(" Tuesday ") and morning.contains("Delivered 0/10   Collected 0/7")
+  })
+}
+
+test "a slow save doesn't use up the second in which the report ignores Enter" with scenarios {
+  set_time_limit(300s)
+  on_a_machine(() => {
+    process = start_game("--route 1 --save mine")
+    _ = press(process, "w", until: "Delivered")
+
+    // Each pier is out of reach within six seconds of the skip to it.
+    for _ in Week.new(1).morning().route.piers {
+      process.type_text("f")
+      _ = tasks.sleep(6s)
+    }
+
+    // The save syncs twice, so it takes 1.2 seconds.
+    scenarios.set_disk_fault(:slow(600ms))
+    process.type_text("f")
+    _ = tasks.sleep(1100ms)
+    expect not screen_of(process).contains("Route 1, Monday")
+    process.type_text("\r")  // This waits for the save, and reaches the report as it appears.
+    _ = wait_for(process, "Route 1, Monday")
+    _ = tasks.sleep(990ms)
+    process.type_text("\r")
+    _ = tasks.sleep(5ms)
+    expect not screen_of(process).contains("cast off")
+    expect wait_for(process, "cast off").contains("Route 1, Monday")
   })
 }
 

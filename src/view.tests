@@ -1,4 +1,5 @@
 import ./carrier { Heading }
+import ./day { Day }
 import ./game { Game }
 import ./mail { HouseId }
 import ./pilot { Pilot }
@@ -265,9 +266,18 @@ fn Player.play_until(edit self, take pilot: Pilot?, is_done: fn(Game) -> Bool) {
   }
 }
 
-// Returns the report.
+// The view learns that a report has been painted a millisecond later.
+fn Player.paint_report(edit self) {
+  _ = @screen()
+  @session.advance(1ms)
+  _ = @screen()
+}
+
+// Returns the report, once it has been up for a second.
 fn Player.finish_day(edit self, pilot: Pilot?) -> Text {
   @play_until(pilot, _ => false)
+  @paint_report()
+  @session.advance(1s)
   @screen()
 }
 
@@ -607,4 +617,66 @@ test "with f held down, the boat still sails by every pier at its own pace" {
   for pier in player.app.game.route.piers {
     for column in pier.area.left - 15..=pier.area.left { expect sailed_by.has(column) }
   }
+}
+
+// Returns a player whose report has just appeared, by a skip or by itself.
+fn at_fresh_report(day: Day) -> Player {
+  var player = after_pressing("w")
+  player.stay_aboard_for(Int(day))
+  if each(true, false) {
+    player.play_until(none, game => game.pier_ahead() is none)
+    player.press("f")
+  } else {
+    player.play_until(none, _ => false)
+  }
+
+  expect player.screen().contains("Route 1, {day.title}")
+  expect not player.screen().contains("enter")
+  player.press("\r")
+  player.paint_report()
+  player
+}
+
+test "for a second, a report neither offers Enter nor takes it, nor remembers it" {
+  (day, offer, next) = each(
+    (Day.monday, "enter cast off", " Tuesday "),
+    (:tuesday, "enter cast off", " Wednesday "),
+    (:friday, "enter back to the title", "THE MAIL BOAT JUMPER"),
+  )
+
+  var player = at_fresh_report(day)
+  fresh = player.screen()
+  expect not fresh.lower_ascii().contains("enter") and fresh.contains("n new route")
+  for pause in [0ms, 500ms, 499ms] {
+    player.session.advance(pause)
+    player.press("\r")
+    expect player.screen() == fresh
+  }
+
+  player.session.advance(1ms)
+  expect player.screen().contains(offer)
+  player.wait(40)
+  expect player.screen().contains(offer) and player.app.screen is :report
+  player.press("\r")
+  expect player.app.screen is not :report and player.screen().contains(next)
+}
+
+test "a report's other keys work at once" {
+  var player = at_fresh_report(each(:monday, :friday))
+  key = each("n", "q")
+  player.press(key)
+  expect if key == "n" { player.app.screen is :title } else { player.session.has_quit() }
+}
+
+test "a report that's hidden in its first second gets a whole one when it's back" {
+  var player = at_fresh_report(:monday)
+  player.wait(10)
+  player.session.resize((79, 24))
+  player.wait(40)
+  player.session.resize((80, 24))
+  _ = player.screen()
+  player.wait(19)
+  expect not player.screen().contains("cast off")
+  player.wait(1)
+  expect player.screen().contains("cast off")
 }
