@@ -22,9 +22,16 @@ fn next_pier(game: Game) -> Pier? {
 
 // Returns the houses that still want their parcels, on this trip ashore or the next one.
 pub fn houses_due(game: Game) -> List<HouseId> {
+  // From the boat, the first is the house whose pier a skip goes to.
+  claim if game.carrier.is_aboard() { result.first() == game.pier_ahead()?.house }
+
   pier = next_pier(game) else return []
   var due = List<HouseId>()
   for id, house in game.route.houses {
+    invariant if game.carrier.is_aboard() {
+      due.first() == if id > pier.house { some(pier.house) } else { none }
+    }
+
     is_passed = game.carrier.is_aboard() and id < pier.house
     if house.stop == pier.stop and not is_passed and game.mail.is_due(id) { due.push(id) }
   }

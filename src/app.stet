@@ -170,6 +170,27 @@ pub fn App.tick(edit self) {
 }
 
 pub fn App.skip(edit self) {
+  // During a run, it reaches the game once. On any other screen, nothing changes.
+  claim Game.skip.calls.size == if old @screen is :playing { 1 } else { 0 }
+  claim Game.obey never called
+  claim after Game.skip(_) returned _ { Game.tick never called }
+  claim @game.mail == old @game.mail and @game.times_fished_out == old @game.times_fished_out
+
+  // The view is there at once, and the run ends as it does on a tick.
+  claim if Game.skip returned true {
+    @focus == scene.target_of(@game)
+      and @screen == if @game.is_over() { Screen.report } else { :playing }
+  } else {
+    self == old self
+  }
+
+  claim @week == old @week
+  claim if old @screen is :playing and @screen is :report and @week is not none {
+    Logbook.end_day.calls.size == 1 and @is_save_due
+  } else {
+    @logbook == old @logbook and @is_save_due == old @is_save_due
+  }
+
   if @screen is not :playing or not @game.skip() { return }
   @focus = scene.target_of(@game)
   if @game.is_over() { @end_run() }

@@ -96,6 +96,15 @@ pub fn Game.box_in_reach(self) -> HouseId? {
 
 // Returns the first pier that's due a parcel, and that a jump from the bow could still reach.
 pub fn Game.pier_ahead(self) -> Pier? {
+  claim if result is some(pier) { @route.piers.has(pier) and @mail.is_due(pier.house) }
+
+  // No pier that's due is overlooked, until the bow is beyond its first plank.
+  claim every due in @route.piers {
+    if @mail.is_due(due.house) and @boat().bow.cell().column <= due.area.left {
+      result is some(pier) and pier.area.left <= due.area.left
+    }
+  }
+
   landing = landing_from(@boat()).cell()
   @route.piers.first_where(pier => pier.area.right >= landing.column and @mail.is_due(pier.house))
 }
@@ -298,11 +307,50 @@ pub fn Game.tick(edit self) -> News? {
 // Lets the ride to the next pier go by, or to the post office if no pier is left. Returns false if
 // there's no ride to skip.
 pub fn Game.skip(edit self) -> Bool {
+  // No letter moves and no count changes. Only the time and the carrier's place on deck do.
+  claim self == Game { ..old self, ticks: @ticks, carrier: @carrier }
+  claim if result { @ticks > old @ticks and @carrier.is_aboard() } else { self == old self }
+
+  // From the boat, it ends with the bow 15 columns before the next pier, unless it's that near
+  // already. With no pier left, it ends on the tick that the route does.
+  spec from = (old self).boat().bow.cell().column
+  claim if old @carrier.stance is not :aboard(_) {
+    not result
+  } else if (old self).pier_ahead() is some(pier) {
+    result == (from < pier.area.left - 15)
+      and if result { @boat().bow.cell().column == pier.area.left - 15 }
+  } else {
+    @is_over()
+      and if result {
+        @distance() - @pace.speed < @route.course.distance_to(@route.finish_column)
+      }
+  }
+
+  // It never carries the bow past a pier that's still due a parcel, or even near one.
+  claim every pier in @route.piers {
+    if result and @mail.is_due(pier.house) and from <= pier.area.left {
+      @boat().bow.cell().column <= pier.area.left - 15
+    }
+  }
+
   if not @carrier.is_aboard() { return false }
   started = @ticks
   if @pier_ahead() is some(pier) {
     stop_column = pier.area.left - approach_columns
-    while @boat().bow.cell().column < stop_column { _ = @tick() }
+    while @boat().bow.cell().column < stop_column {
+      invariant @carrier.is_aboard() and @woken_dogs == old @woken_dogs
+
+      // The bow goes less than a column in a tick, so it can't overshoot.
+      invariant if @ticks > started {
+        from < stop_column and @boat().bow.cell().column <= stop_column
+      } else {
+        self == old self
+      }
+
+      spec earlier = self
+      _ = @tick()
+      proof the_boat_moves_at_its_velocity(earlier, self)
+    }
   } else {
     while not @is_over() { _ = @tick() }
   }

@@ -76,10 +76,17 @@ pub type Route {
   // No name could be read as an offer of that key.
   claim every house in @houses { not house.name.contains("Enter") }
 
-  // A pier leads to its own house's box.
+  // A pier leads to its own house's box, at the same stop.
   claim every pier in @piers {
     pier.house < @houses.size
       and @houses[pier.house].reach == Area { ..pier.area, top: 4, bottom: 5 }
+      and @houses[pier.house].stop == pier.stop
+  }
+
+  // The piers are at least five columns wide, and in the order of their houses.
+  claim every pier in @piers { pier.area.left + 4 <= pier.area.right }
+  claim every east in 0..@piers.size {
+    every west in 0..east { @piers[west].house < @piers[east].house }
   }
 
 // Whether the next house can have its box at this column.
