@@ -18,10 +18,12 @@ Choose a pace on the title screen. The Sunday cruise is the slowest, and marks w
 | Space | Springs from the bow, hops a dog, or leaps from a pier |
 | Arrows | Runs until the way ends. The opposite arrow stops you |
 | Enter or `e` | Swaps the mail at a box |
+| `f` | Aboard, skips the ride to the next pier |
 | `p` or Esc | Pauses. Then `r` starts the route or the day again, and `n` draws a new route |
 | `q` | Quits |
 
 - Find the next house's name in the rack, and jump *before* its pier, since you keep the boat's speed.
+- `f` skips to where the bow is 15 columns short of the pier of the first house after "Next:", and does nothing once you're that near. What you've packed stays packed, and you go on walking to the bow. When no pier is left, it skips to the post office.
 - A parcel that's left in the wrong box earns nothing. Enter takes it back, and costs you no other.
 - A box with a flag, `[ ]►`, has outgoing mail.
 - A sleeping dog, `U-.-U`, trips you unless you hop it.
@@ -41,14 +43,14 @@ On the title, `w` begins a week on the route shown, and `c` continues an unfinis
 
 - Each morning brings a parcel for every house, and seven outgoing letters. What you don't deliver or collect stays where it is, and what's in the satchel goes back to the rack or to its sender's box.
 - One house's parcels in one place are a bundle, such as `Holt ×2`, which takes one key, one place in the satchel and one swap. Each parcel earns a point, and is on time if it's delivered on the day that it came aboard.
-- Each evening has a report, and Enter casts off again. A finished day can't be replayed.
+- Each evening has a report, and Enter casts off again, though not in the report's first second. A finished day can't be replayed.
 - The title shows your best week: most delivered, then most on time, then most collected, then fewest swims.
 
 The week and the best are saved when a week begins and as each day ends, in `$XDG_STATE_HOME/mailboat/week.json`, or else `~/.local/state/mailboat/week.json`. `--save FILE` chooses another file, in a folder that exists. Quitting mid-day goes back to that morning. If the save can't be read or written, the game says so, leaves it alone and goes on unsaved. A single route saves nothing.
 
 ## What's proved
 **The boat**
-- Every tick of a run takes the boat the same distance along its course, and no command moves it or holds it back. Its bow moves by exactly its velocity, and at least three fifths of its speed is always to the east.
+- Every tick of a run takes the boat the same distance along its course, and no command moves it or holds it back. A skip isn't counted as a command here, and has its own list below. Its bow moves by exactly its velocity, and at least three fifths of its speed is always to the east.
 - The hull lies along the line from where the bow was a boat's length ago, and keeps its size in a turn to within 0.2%.
 - At any heading the deck is the hull's outline, measured between whole tiles, to within a fiftieth of one. When the boat is running straight past the piers, the deck covers three rows from the bow to the stern, and nothing behind the stern.
 
@@ -58,6 +60,11 @@ The week and the best are saved when a week begins and as each day ends, in `$XD
 - A jump ends aboard exactly when the deck covers that spot after the boat has moved on that tick. It ends in a swim exactly when there's neither deck nor footing, and only piers and lanes are footing.
 - The only way off the boat is a jump from the bow. The only ways aboard are to land on the deck and to be fished out.
 - A swim begins only where there's no footing, and lasts 50 ticks. Every swim ends aboard and is counted once, and nothing else is counted. The route doesn't end during a jump or a swim.
+
+**Skips**
+- A skip from the boat ends with the bow 15 columns west of the pier of the first house that's listed as next, or changes nothing if it's that near already. With no house listed, it ends on the tick that the route does. Off the boat or on any other screen, it changes nothing.
+- If a pier is due a parcel and the bow isn't yet beyond its first plank, no skip takes the bow to less than 15 columns before it. Which houses are due is only tested.
+- A skip moves no letter, keeps the satchel's order and changes no count. The logbook changes only if it ends a week's day, which is then entered once, and a save is asked for.
 
 **The mail**
 - Every letter is in exactly one place: aboard, in the satchel or in a box.
@@ -69,7 +76,7 @@ The week and the best are saved when a week begins and as each day ends, in `$XD
 **The week**
 - At night, each of the day's letters has been counted or is left over, and never both. A parcel in a wrong box stays in that box.
 - A morning's mail is just the leftovers that it's given, a new parcel for each house and a new letter for each sender. The day begins at the bow, with nothing counted.
-- A day's end puts the next morning in the logbook, with those leftovers, and asks for a save. After Friday there's nothing to continue. No command, and no other tick, changes the logbook, and nor does starting again, going to the title or playing a single route.
+- A day's end puts the next morning in the logbook, with those leftovers, and asks for a save. After Friday there's nothing to continue. No command, and no other tick or skip, changes the logbook, and nor does starting again, going to the title or playing a single route.
 - A finished week replaces the best exactly when it's better, in the order above.
 - The logbook reads back from its JSON unchanged. Merging it with a save keeps the better of the two best weeks, and any unfinished week that isn't listed as this game's own.
 
@@ -77,13 +84,15 @@ The week and the best are saved when a week begins and as each day ends, in `$XD
 - While the hint or the news has the word "Enter" in it, the swap command delivers a parcel or takes a wrong one back, and no command puts a letter in the wrong box.
 - The hint has that word exactly when a box is in reach and its parcel is in hand, or it holds someone else's and its own isn't in the satchel.
 - News never takes the hint's place while the carrier is running.
-- During a run in a large enough window, the view always asks for a 50 ms timer, and each beat is one tick, whatever is pressed short of a pause. Each command reaches the game once, and a tick gives none. A tick on any other screen moves nothing.
+- During a run in a large enough window, the view always asks for a 50 ms timer, and each beat is one tick, whatever is pressed short of a pause. Only `f` moves the boat any further. Each command reaches the game once, and a tick gives none. A tick on any other screen moves nothing.
 
 ## What's only tested
 The proofs begin at commands and timer beats, and end at numbers and lines of text. They say nothing of a call that panics.
 
 - Which key gives which command, and everything that's drawn, including that the hint, the news and the counts reach the screen.
 - That the terminal library runs the view and keeps the beat. Keys are held down against the timer in the view, in `main` and in the built game.
+- That a skip leaves the game just as waiting would, including the walk to the bow, and leaves time for every jump. Both are tried on sampled routes.
+- That a report ignores Enter for its first second, even after a slow save.
 - That routes can be finished dry and with all their mail. A scripted player does so on all 9999 that the game draws, at every pace and on every day of the week. Higher numbers, which only `--route` gives, are sampled.
 - That each morning is given the leftovers of the night before, and the week's four counts, including what's on time. Weeks with stray keys are compared with a ledger of every letter. That the counts and the leftovers add up is also checked at every day's end but Friday's, and whenever a save is read.
 - The file itself: that a day is on the disk before its report shows, that a bad save is left alone, and which weeks are a game's own. Tests use kills, power cuts, a failing disk and two games at once.
