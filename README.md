@@ -49,8 +49,10 @@ On the title, `w` begins a week on the route shown, and `c` continues an unfinis
 The week and the best are saved when a week begins and as each day ends, in `$XDG_STATE_HOME/mailboat/week.json`, or else `~/.local/state/mailboat/week.json`. `--save FILE` chooses another file, in a folder that exists. Quitting mid-day goes back to that morning. If the save can't be read or written, the game says so, leaves it alone and goes on unsaved. A single route saves nothing.
 
 ## What's proved
+A tick is a twentieth of a second. A command is picking a parcel, steering, jumping or swapping. The logbook is what's saved: the unfinished week and the best one.
+
 **The boat**
-- Every tick of a run takes the boat the same distance along its course, and no command moves it or holds it back. A skip isn't counted as a command here, and has its own list below. Its bow moves by exactly its velocity, and at least three fifths of its speed is always to the east.
+- Every tick of a run takes the boat the same distance along its course, and no command moves it or holds it back. Its bow moves by exactly its velocity, and at least three fifths of its speed is always to the east.
 - The hull lies along the line from where the bow was a boat's length ago, and keeps its size in a turn to within 0.2%.
 - At any heading the deck is the hull's outline, measured between whole tiles, to within a fiftieth of one. When the boat is running straight past the piers, the deck covers three rows from the bow to the stern, and nothing behind the stern.
 
@@ -63,7 +65,7 @@ The week and the best are saved when a week begins and as each day ends, in `$XD
 
 **Skips**
 - A skip from the boat ends with the bow 15 columns west of the pier of the first house that's listed as next, or changes nothing if it's that near already. With no house listed, it ends on the tick that the route does. Off the boat or on any other screen, it changes nothing.
-- If a pier is due a parcel and the bow isn't yet beyond its first plank, no skip takes the bow to less than 15 columns before it. Which houses are due is only tested.
+- If a pier is due a parcel and the bow isn't yet beyond its first plank, a skip stops at least 15 columns short of it. Which houses are due, and how soon after that plank "Next:" moves on, are only tested.
 - A skip moves no letter, keeps the satchel's order and changes no count. The logbook changes only if it ends a week's day, which is then entered once, and a save is asked for.
 
 **The mail**
@@ -71,14 +73,16 @@ The week and the best are saved when a week begins and as each day ends, in `$XD
 - The day's score is the number of parcels in their own boxes, each counted once. A parcel gets there only from the satchel, while that box is in reach, and no command takes it out again.
 - A box is in reach only on foot, and within three columns and two rows. A pier's box is reached from just its top plank and the lane above that, and a lighthouse's can be reached from the last two rows of its path.
 - Coming aboard, even from a swim, empties the satchel onto the boat. "Collected" is the number of outgoing letters aboard, and changes only then.
-- The swap command takes out all that isn't addressed to the box in reach, delivers the whole of its bundle if that's in hand, and touches no other box. So a parcel in the wrong box comes back with one swap. Nothing else leaves the satchel in that swap, except that box's own parcels.
+- The swap command takes out all that isn't addressed to the box in reach, delivers the whole of its bundle if that's in hand, and touches no other box.
+- A parcel in the wrong box comes back with one swap, in which only that box's own parcels can leave the satchel.
 
 **The week**
-- At night, each of the day's letters has been counted or is left over, and never both. A parcel in a wrong box stays in that box.
+- At night, each of the day's letters is left over exactly if it wasn't delivered or collected. A parcel in a wrong box stays in that box.
 - A morning's mail is just the leftovers that it's given, a new parcel for each house and a new letter for each sender. The day begins at the bow, with nothing counted.
-- A day's end puts the next morning in the logbook, with those leftovers, and asks for a save. After Friday there's nothing to continue. No command, and no other tick or skip, changes the logbook, and nor does starting again, going to the title or playing a single route.
-- A finished week replaces the best exactly when it's better, in the order above.
-- The logbook reads back from its JSON unchanged. Merging it with a save keeps the better of the two best weeks, and any unfinished week that isn't listed as this game's own.
+- A day's end makes one entry in the logbook, and asks for a save. An entry moves the week on to the next morning, with that day's leftovers, and Friday's leaves nothing to continue. That the day entered is the one that you just played is only tested.
+- No command, and no other tick or skip, changes the logbook. Nor does starting again, going to the title or playing a single route.
+- Weeks are ranked in the order above, and a tie keeps the older. Entering a day never makes the best worse, and entering Friday leaves it at least as good as that week. That a week is ranked and kept with its true counts and route is only tested.
+- The logbook reads back from its JSON unchanged. Merging it with a save keeps the better of the two best weeks, and any unfinished week that's another game's. Telling this game's weeks from another's is only tested.
 
 **The words and the timer**
 - While the hint or the news has the word "Enter" in it, the swap command delivers a parcel or takes a wrong one back, and no command puts a letter in the wrong box.
@@ -89,13 +93,13 @@ The week and the best are saved when a week begins and as each day ends, in `$XD
 ## What's only tested
 The proofs begin at commands and timer beats, and end at numbers and lines of text. They say nothing of a call that panics.
 
-- Which key gives which command, and everything that's drawn, including that the hint, the news and the counts reach the screen.
+- Which key gives which command, that `f` gives just one skip, and everything that's drawn, including that the hint, the news and the counts reach the screen.
 - That the terminal library runs the view and keeps the beat. Keys are held down against the timer in the view, in `main` and in the built game.
 - That a skip leaves the game just as waiting would, including the walk to the bow, and leaves time for every jump. Both are tried on sampled routes.
 - That a report ignores Enter for its first second, even after a slow save.
 - That routes can be finished dry and with all their mail. A scripted player does so on all 9999 that the game draws, at every pace and on every day of the week. Higher numbers, which only `--route` gives, are sampled.
 - That each morning is given the leftovers of the night before, and the week's four counts, including what's on time. Weeks with stray keys are compared with a ledger of every letter. That the counts and the leftovers add up is also checked at every day's end but Friday's, and whenever a save is read.
-- The file itself: that a day is on the disk before its report shows, that a bad save is left alone, and which weeks are a game's own. Tests use kills, power cuts, a failing disk and two games at once.
+- The file itself: that a day is on the disk before its report shows, that it's there after a restart, and that a bad save is left alone. Tests use kills, power cuts, a failing disk and two games at once. REVIEWS.md has two known bugs with games that share a save.
 - Each day's dogs, rain and fog, whom the reports name, that bundles are packed whole, and that every line fits.
 - The shape of a detour, the boat's speed across the water there, and that it clears the shore.
 - The hints' arrows and keys. The first arrow is tried from every spot on route 1's first headland, and the keys at its three boxes, with each order of packing. On drawn routes and on any day of a week, a player who presses stray keys and then only obeys the line that's shown, be it news or a hint, gets back aboard, by way of the lake if need be, unless the route ends first.
