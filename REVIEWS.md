@@ -30,3 +30,26 @@ Both were seen on the built game. To ride out a day, keep pressing `f` until its
 
 ### What's called proved
 In a copy, three slips left the claims of `App.tick`, `App.skip`, `Logbook.end_day` and `play` proved: entering an unplayed day in the logbook, entering Friday's week with the wrong route and no swims, and having `f` skip, tick and skip again. The committed code does none of these. README.md now says that those jobs are only tested.
+
+## 2027-01-08, a second look, at 1a937ce
+One small bug, in steering. It costs a swim, and loses no mail. The code hasn't changed since the review above, so its bugs and questions stand, and I didn't try them again.
+
+### Bug
+Seen on the built game.
+
+1. **A sideways arrow on the way down a dry pier is obeyed at its end, so the leap for the deck goes into the lake.**
+   - Input: with `--route 1`, press `2`, `3` and `f`, and Space 3 seconds later. Press Enter at Lindgren's box, and ↓ once the swap is over. About 0.3 seconds into that run, tap → once. Press Space 0.4 seconds after "Space leaps for the deck!" appears.
+   - Right: the carrier stops at the pier's end, still facing the boat, and Space lands aboard, as it does without the tap. NOTES.md says that "a sideways turn at a run waits for the lane", and that a dry edge stops a run.
+   - Did: the tap did nothing for a second. Then, a quarter of a second after the offer appeared, the carrier turned and ran east along the last plank, and the offer went. Space gave "SPLASH!" and Fished out 1, with 2 seconds still on the countdown. ← does the same to the west.
+   - The same line of NOTES.md says that an early turn "waits until there's a way to take it". If that's meant to include a pier's end, then it's the note that needs mending.
+
+### Also tried, with nothing wrong
+- 336,000 frames of the view in a `Session`, over 169 reports and 12 finished weeks, with wrong deliveries, stray keys, skips, pauses, restarts and resizing. In play, the hint, the satchel and the counts of deliveries and swims were always on screen, and so were the carrier and any box in reach once the view had caught up. Each report fitted, and an unfinished week changed only at a day's end.
+- Closing the terminal, SIGTERM, SIGQUIT and Ctrl-C, each on the title, in play, in a pause and at the question. Ctrl-Z and `fg`, after which the boat hadn't jumped ahead. A terminal that takes no output for 12 seconds, and one that gives its size as 0 by 0.
+- `NO_COLOR`, 16 colors, and `TERM` dumb or unset. Odd values of `--route`.
+- Saves that are reformatted, have a byte-order mark, are doubled, are padded with zeros or are deeply nested, and ones with a repeated key, a copied letter, the wrong day or extreme counts. The first two were read, and the rest were refused and left alone.
+- Save names that are 250 bytes long, aren't UTF-8 or have punctuation, and `--save=FILE`. A linked `HOME`. The save's folder removed, replaced or first made while the game is open, and the save deleted during a day.
+- 60 kills within 4 ms of asking for a save. Each left the old week or the new one, and the next save cleared away the temporary file. With no room to write, the game said so and kept the old week.
+
+### Not tried
+- A save that an ordinary user has made read-only. I could only play as root, for whom it's replaced without a word.
