@@ -62,6 +62,26 @@ test "the keys make a delivery" {
   expect player.screen().contains("Delivered 1/10   Collected 1/7   Fished out 0")
 }
 
+test "a sideways tap on the way down a pier doesn't spoil the leap for the deck" {
+  var player = after_pressing("23f")
+  player.wait(60)
+  player.press(" ")
+  player.wait(40)
+  player.press("\r")
+  player.wait(8)
+  column = player.app.game.carrier.at.cell().column
+  player.press("\x1b[B")
+  player.wait(6)
+  player.press(each("\x1b[C", "\x1b[D"))
+  while not player.screen().contains("Space leaps for the deck!") { player.wait(1) }
+  player.wait(8)
+  expect player.app.game.carrier.at.cell().column == column
+  expect player.app.game.carrier.stance is :standing
+  player.press(" ")
+  player.wait(62)
+  expect player.screen().contains("Delivered 1/10   Collected 1/7   Fished out 0")
+}
+
 test "a leap that's just in time isn't called a miss on its way to the deck" {
   var player = after_pressing("2")
   player.wait(228)
