@@ -1,3 +1,5 @@
+import ./mail { HouseId }
+
 // Route 1's first pier is dry and has no dog. It covers columns 57 to 63.
 const shore = Route.new(1)
 
@@ -106,6 +108,72 @@ test "a turn that's asked for on the way back from the lighthouse waits for the 
   var trial = on_foot(lighthouse.column - 1, 7, :north)
   trial.carrier.steer(:east)
   expect trial.wait(21).is_empty() and trial.place() == (lighthouse.column + 4, 4)
+}
+
+test "a turn that's asked for on the way up a pier is taken at the lane" {
+  baxter = shore.houses[2].box
+  var trial = on_foot(baxter.column, 7, :north)
+  trial.carrier.steer(:east)
+  expect trial.wait(21).is_empty() and trial.place() == (baxter.column + 5, 4)
+}
+
+test "a turn that's asked for on the way down to the lighthouse is forgotten there" {
+  lighthouse = shore.houses[3].box
+  var trial = on_foot(lighthouse.column - 1, 7, :south)
+  trial.carrier.steer(:east)
+  expect trial.wait(60).is_empty() and trial.place() == (lighthouse.column - 1, 16)
+  expect trial.carrier.stance is :standing and trial.carrier.heading is :south
+}
+
+test "someone who's standing at a pier's end can run along it, and face the boat at the corner" {
+  var trial = on_foot(60, 11, :south)
+  expect trial.wait(2).is_empty() and trial.carrier.stance is :standing
+  trial.carrier.steer(:east)
+  expect trial.wait(1).is_empty() and trial.place() == (61, 11)
+  trial.carrier.steer(:south)
+  expect trial.wait(10).is_empty() and trial.place() == (63, 11)
+  expect trial.carrier.stance is :standing and trial.carrier.heading is :south
+}
+
+test "a turn that's waiting at a pier's box is taken once the swap is over" {
+  var trial = on_foot(60, 5, each(:north, :south))
+  trial.carrier.steer(:east)
+  trial.carrier.start_swap()
+  expect trial.wait(20).is_empty() and trial.place() == (63, 5)
+}
+
+type TickOfRun = Int where 0 <= it < 60
+
+test "sideways arrows on the way down change nothing, however and wherever the run ends" (
+  house: HouseId,
+  offset: u8,
+  taps: List<(TickOfRun, Bool)>,
+  leaps: List<TickOfRun>,
+  swaps_at_lighthouse: Bool,
+) {
+  reach = shore.houses[house].reach
+  var plain = on_foot(reach.left + offset % (reach.right - reach.left + 1), 5, :south)
+  var tapped = copy plain
+  for tick in 0..80 {
+    is_on_the_way = plain.carrier.stance is :running | :airborne(_, _)
+    for (at, is_east) in taps {
+      if at == tick and is_on_the_way {
+        tapped.carrier.steer(if is_east { :east } else { :west })
+      }
+    }
+
+    is_at_lighthouse = shore.houses[house].is_lighthouse and reach.has(plain.carrier.at.cell())
+    if leaps.any(at => at == tick) {
+      plain.jump()
+      tapped.jump()
+    } else if swaps_at_lighthouse and is_at_lighthouse and plain.carrier.stance is :running {
+      plain.carrier.start_swap()
+      tapped.carrier.start_swap()
+    }
+
+    expect tapped.wait(1) == plain.wait(1)
+    expect Carrier { ..tapped.carrier, next_turn: none } == plain.carrier
+  }
 }
 
 test "a leap into a house is refused" {
