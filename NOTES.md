@@ -18,6 +18,7 @@
 12. Every line fits 80 columns, whatever is in the satchel.
 13. A skip never carries me past a pier that's still due a parcel.
 14. A skip by itself moves no letter and changes no count, short of ending the day.
+15. A sideways arrow that I pressed on the way down never turns me away from the boat at a pier's end.
 
 ## Other rules
 - Only deliveries are points. Outgoing mail is a count of its own, and a letter counts once it's aboard.
@@ -38,6 +39,7 @@
 - Only the bow can be jumped from. The carrier walks there unprompted after coming aboard.
 - A skip leaves the game just as waiting would, on the first tick that the bow is 15 columns west of the next pier. News ages by the time that's skipped. From there until "Next:" moves on, `f` does nothing.
 - The carrier lands running. A turn that's asked for early waits until there's a way to take it, and a sideways turn at a run waits for the lane.
+- A sideways turn that's still waiting when a run down ends, at a pier's end or the lighthouse, is forgotten, and the carrier stands facing down. That includes a run that ends with a swap at the lighthouse.
 - A dry edge stops a run. A leap into a bush or a wall is refused, and one into the lake isn't.
 - A dog that's tripped over costs 0.8 seconds, and then stays out of the way.
 - A swim takes 2.5 seconds however far off the boat is, and ends at the stern.

@@ -1,6 +1,6 @@
 // How the carrier moves: on deck, in the air, on foot and in the lake.
 import ./boat { Boat, bow_to_stern }
-import ./route { Route, lane_row }
+import ./route { Route, beach_row, lane_row }
 import ./space { Cell, Point }
 
 // Speeds are in units per tick. A leap covers three rows or six columns.
@@ -90,7 +90,7 @@ pub fn Carrier.trip(edit self) {
   @stance = :sprawled(sprawl_ticks)
 }
 
-pub fn Carrier.start_swap(edit self) { @stance = :swapping(swap_ticks) }
+pub fn Carrier.start_swap(edit self) { @stop(:swapping(swap_ticks)) }
 
 // Moves on by one tick. `boat` is where the boat is at the end of that tick.
 pub fn Carrier.tick(edit self, route: Route, boat: Boat) -> Event? {
@@ -180,5 +180,12 @@ fn can_turn_at_a_run(route: Route, cell: Cell, wanted: Heading) -> Bool {
 
 fn Carrier.run(edit self, route: Route) {
   next = @at.plus(@heading.stride())
-  if route.ground_at(next.cell()).is_footing() { @at = next } else { @stance = :standing }
+  if route.ground_at(next.cell()).is_footing() { @at = next } else { @stop(:standing) }
+}
+
+// A run down has left the lane behind, so a sideways turn that's waiting for it ends with the run.
+fn Carrier.stop(edit self, stance: Stance) {
+  is_run_down = @stance is :running and @heading is :south and @at.cell().row > beach_row
+  if is_run_down and @next_turn is some(:west | :east) { @next_turn = none }
+  @stance = stance
 }
