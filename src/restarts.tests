@@ -232,3 +232,64 @@ test "a game that was already open doesn't replace another's week unasked" with 
     expect screen_of(start_game("")).contains("c Continue route 1's Monday")
   })
 }
+
+// Keeps pressing f, and returns the day's report once it offers Enter.
+fn ride_to_report(process: HostProcess) -> Text {
+  var screen = tui.Pane.new(80, 24, 0), seen = 0, waited = 0s
+  while not screen.frame(0).text().contains("enter ") {
+    expect waited < 60s
+    process.type_text("f")
+    _ = tasks.sleep(500ms)
+    output = process.terminal_output()
+    _ = screen.push(output.bytes[seen..])
+    (seen, waited) = (output.size, waited + 500ms)
+  }
+
+  screen.frame(0).text()
+}
+
+// Goes on from each day's report, and returns the last of them.
+fn ride_out(process: HostProcess, days: Int = 1) -> Text {
+  var report = ""
+  for _ in 0..days {
+    report = ride_to_report(process)
+    process.type_text("\r")
+  }
+
+  report
+}
+
+fn quit(process: HostProcess) {
+  process.type_text("q")
+  expect process.wait_for_exit(1s) == 0
+}
+
+fn best_with_no_mail(swims: Int, route: Int) -> Text {
+  "Best week: 0 delivered, 0 on time, 0 collected, {swims} fished out, route {route}"
+}
+
+test "a week that another game has finished goes unsaved, but counts for the best" with scenarios {
+  set_time_limit(300s)
+  warning = "Another game has saved its own week, so play goes on unsaved."
+  on_a_machine(() => {
+    first = start_game("--route 1")
+    first.type_text("w")
+    _ = ride_out(first)
+    second = start_game("--route 1")
+    _ = ride_out(first)
+    first.type_text(" ")
+    _ = ride_out(first, days: 3)
+    quit(first)
+
+    second.type_text("c")
+    for _ in 0..2 { expect ride_out(second).contains(warning) }
+    var title = screen_of(start_game(""))
+    expect title.contains(best_with_no_mail(swims: 1, route: 1)) and not title.contains("Continue")
+
+    _ = ride_out(second, days: 2)
+    title = screen_of(start_game(""))
+    expect title.contains(best_with_no_mail(swims: 0, route: 1)) and not title.contains("Continue")
+    expect not press(second, "w", until: "Delivered").contains("Can't save")
+    expect screen_of(start_game("")).contains("c Continue route 1's Monday")
+  })
+}
