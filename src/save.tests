@@ -1,6 +1,7 @@
 import sim
 import system { FakeDisk, FakeLog }
 import tasks
+import ./route { RouteNumber }
 import ./week { FinishedWeek, Tally }
 
 with Fs, Disk, FileInfo, FileControl = FakeDisk.new(), Log = FakeLog.new()
@@ -84,6 +85,140 @@ test "a game that has been overtaken keeps the other's days, and still adds a be
   expect second.store(Logbook { best: best_of(45) }) fails :overtaken
   first.store(after_days(4))
   expect on_disk() == Logbook { ..after_days(4), best: best_of(45) }
+}
+
+// An unconfirmed save replaces the file, and then fails.
+type Fault = junk | full | unconfirmed
+
+fn with_fault(fault: Fault?, attempt: fn()) {
+  good = copy Fs.files.get("week.json")
+  match fault {
+    some(:junk) => Fs.files["week.json"] = copy "junk".bytes
+    some(:full) => Fs.free_bytes = 0
+    some(:unconfirmed) => Fs.syncs_before_failure = 1
+    none => {}
+  }
+
+  attempt()
+  Fs.free_bytes = 1_000_000
+  Fs.syncs_before_failure = none
+  if fault is some(:junk) {
+    if good is some(bytes) { Fs.files["week.json"] = bytes } else { io.remove("week.json") }
+  }
+}
+
+data OpenGame { file: SaveFile, logbook: Logbook, is_warned: Bool = false }
+
+fn open_game() -> OpenGame {
+  var file = new_file()
+  logbook = file.load()
+  OpenGame { file, logbook }
+}
+
+fn OpenGame.save(edit self, fault: Fault?) {
+  @is_warned = false
+  with_fault(fault, () => @file.store(@logbook) catch _ { @is_warned = true })
+}
+
+fn OpenGame.begin_week(edit self, route: RouteNumber, fault: Fault? = none) {
+  @logbook.week = Week.new(route)
+  @save(fault)
+}
+
+fn OpenGame.end_day(edit self, has_swim: Bool = false, fault: Fault? = none) {
+  morning = @logbook.week else panic("there's no week to play")
+  var today = morning.morning()
+  if has_swim { _ = today.obey(:jump) }
+  while not today.carrier.is_aboard() { _ = today.tick() }
+  @logbook.end_day(morning, today)
+  @save(fault)
+}
+
+fn OpenGame.finish_week(edit self) {
+  while @logbook.week is not none { @end_day() }
+}
+
+type Opening = carry_on | replace_week | restart | delete_save
+
+// A turn is one save, or all that's left of a week. A game that has no week begins one.
+data Turn { opening: Opening, goes_to_friday: Bool, fault: Fault? }
+
+// No two weeks are alike here, since each has its own route, and only the second game swims.
+test "a week is saved unless the other game has saved or finished one since" (turns: [Turn; 12]) {
+  io.save("week.json", json.encode(after_days(1)))
+  var games = [open_game(), open_game()], is_behind = [false, false]
+  for number, turn in turns {
+    seat = number % 2
+    edit game = games[seat]
+    match turn.opening {
+      :carry_on => {}
+      :replace_week => game.logbook.week = none
+      :restart => (game, is_behind[seat]) = (open_game(), false)
+      :delete_save => io.remove("week.json")
+    }
+
+    loop {
+      (earlier, begins) = (on_disk().week, game.logbook.week is none)
+      has_room = not is_behind[seat] or not io.exists("week.json") or begins and earlier is none
+      fault = if begins { none } else { turn.fault }
+      if begins { game.begin_week(number + 2) } else { game.end_day(seat == 1, fault) }
+
+      is_saved = has_room and fault is not some(:junk | :full)
+      if is_saved { (is_behind[seat], is_behind[1 - seat]) = (false, true) }
+      expect on_disk().week == if is_saved { game.logbook.week } else { earlier }
+      if fault is none {
+        expect game.is_warned == (on_disk().week != game.logbook.week)
+      }
+
+      if game.logbook.week is none or not turn.goes_to_friday { break }
+    }
+  }
+}
+
+test "a week that's finished doesn't come back over a new one that looks like its Monday" {
+  var first = open_game()
+  first.begin_week(1)
+  var second = open_game()
+  first.finish_week()
+  second.end_day()
+  first.begin_week(1)
+  second.end_day()
+  expect second.is_warned and on_disk().week == Week.new(1)
+}
+
+test "a week whose first save failed is saved later, over a week that was finished before it" {
+  var first = open_game(), second = open_game()
+  first.begin_week(1)
+  first.finish_week()
+  second.begin_week(1, each(Fault.all))
+  second.end_day(fault: each(Fault.all))
+  second.end_day()
+  expect not second.is_warned and on_disk().week == second.logbook.week
+}
+
+test "a week whose first save was unconfirmed stays finished too" {
+  var first = open_game()
+  first.begin_week(1, :unconfirmed)
+  expect first.is_warned
+  var second = open_game()
+  second.finish_week()
+  first.end_day()
+  expect first.is_warned and on_disk().week is none
+}
+
+test "a week that's finished just as another game saves a day of it stays finished" {
+  io.save("week.json", json.encode(after_days(1)))
+  games = [open_game(), open_game()]
+  simulate(() => {
+    _ = tasks.map([0, 1], seat => {
+      var file = copy games[seat].file
+      days = if seat == 0 { 5 } else { 2 }
+      file.store(after_days(days)) catch _ { return }
+      if days == 5 { Log.line("5") }
+    })
+  })
+
+  expect last_logged() != 5 or on_disk().week is none
 }
 
 test "games that finish at the same time leave the best of their weeks" {
