@@ -19,6 +19,7 @@
 13. A skip never carries me past a pier that's still due a parcel.
 14. A skip by itself moves no letter and changes no count, short of ending the day.
 15. A sideways arrow that I pressed on the way down never turns me away from the boat at a pier's end.
+16. A week that one game has finished and saved isn't brought back by another that was playing it.
 
 ## Other rules
 - Only deliveries are points. Outgoing mail is a count of its own, and a letter counts once it's aboard.
@@ -54,3 +55,5 @@
 - A save can't be read if it's empty, has a field that this version doesn't know, or has mail that doesn't add up. The game makes its own folder when it first saves, but not a folder that `--save` names.
 - After a save fails, each later one is still tried. Until the game is closed, the title offers the unsaved week and shows the unsaved best.
 - If two games share a save, neither overwrites a week that the other has saved since. The later one says so and goes on unsaved, but its finished week still counts for the best.
+- Finishing a week counts as saving it, whichever week the other game is playing. The rest of that game's week goes unsaved, and one that's begun there afterwards is saved as usual. Its Friday has no warning unless the file holds an unfinished week.
+- A save that's been deleted is made afresh at the next save, even by a game that was overtaken.

@@ -36,9 +36,12 @@ fn Place.path(self) -> Path {
   }
 }
 
-// `own_weeks` are those that this game may overwrite: the last that it read or saved, and any that
-// it has tried to save since, because a save that fails may still have reached the disk.
-pub type SaveFile { place: Place, own_weeks: List<Week?> = [] }
+// How a game tells its own week from another's. `logbooks` are the last that it read or saved, and
+// any that it has tried to save since, because a save that fails may still have reached the disk.
+// A week is new until one of its saves has read the file.
+data Ownership { logbooks: List<Logbook> = [], is_week_new: Bool = false }
+
+pub type SaveFile { place: Place, own: Ownership = Ownership {} }
 
 pub fn SaveFile.new(take place: Place) -> SaveFile { SaveFile { place } }
 
@@ -56,12 +59,19 @@ pub fn SaveFile.load(edit self) -> Logbook fails Trouble {
   }
 
   logbook = decode(contents)
-  @own_weeks = [logbook.week]
+  @own = Ownership { logbooks: [logbook] }
   logbook
 }
 
+fn Ownership.covers(self, saved: Logbook) -> Bool {
+  if saved.week is not none { return @logbooks.any(own => own.week == saved.week) }
+
+  // Finishing a week leaves just a best, which doesn't say whose week it was.
+  saved.best is none or @is_week_new or @logbooks.has(saved)
+}
+
 // Returns what to write over `saved`, which another game may have changed.
-fn merge(saved: Logbook, ours: Logbook, own_weeks: [Week?]) -> Logbook {
+fn Ownership.merge(edit self, saved: Logbook, ours: Logbook) -> Logbook {
   // The best is replaced exactly when ours is better.
   claim result.best == match (saved.best, ours.best) {
     (some(older), some(newer)) if newer.tally.beats(older.tally) => ours.best
@@ -70,32 +80,50 @@ fn merge(saved: Logbook, ours: Logbook, own_weeks: [Week?]) -> Logbook {
   }
 
   // No day that another game saved is lost.
-  claim result.week
-    == if saved.week is none or own_weeks.has(saved.week) { ours.week } else { saved.week }
+  claim if saved.week is not none {
+    result.week
+      == if (old @logbooks).any(own => own.week == saved.week) { ours.week } else { saved.week }
+  }
+
+  // An empty save takes any week, and a new week is saved over a finished one.
+  claim if saved == Logbook {} or saved.week is none and old @is_week_new {
+    result.week == ours.week
+  }
+
+  // A week that was in the save and has since been finished doesn't come back, now or next time.
+  claim if saved.week is none and saved.best is not none and (old self).is_mid_week() {
+    result.week is none and (ours.week is none or @is_mid_week())
+  }
 
   var merged = saved
-  if saved.week is none or own_weeks.has(saved.week) { merged.week = ours.week }
+  if @covers(saved) { merged.week = ours.week }
   if ours.best is some(best) { merged.keep_if_best(best) }
+  self = Ownership { logbooks: if merged.week == ours.week { [saved, merged] } else { [] } }
   merged
+}
+
+// This holds once a week has been loaded, saved or overtaken, and until it ends.
+spec fn Ownership.is_mid_week(self) -> Bool {
+  not @is_week_new and every own in @logbooks { own.week is not none }
 }
 
 // However this is stopped, the file is the old one or the new one, and never a part.
 pub fn SaveFile.store(edit self, logbook: Logbook) fails Trouble {
   path = @place.path()
-  @own_weeks.push_unique(logbook.week)
-  var is_overtaken = false
+  @own.logbooks.push_unique(logbook)
+  if logbook.week?.day is some(:monday) { @own.is_week_new = true }
+  var merged = Logbook {}
   {
     if @place is :own_folder(folder) { io.make_private_folders(folder) }
     io.update(path, max_bytes, patience, contents => {
       saved = if contents is some(bytes) { decode(bytes) } else { Logbook {} }
-      merged = merge(saved, logbook, @own_weeks)
-      is_overtaken = merged.week != logbook.week
+      merged = @own.merge(saved, logbook)
       json.encode(merged).into_bytes()
     })
   } catch io.Error(_) {
     fail Trouble.unwritable
   }
 
-  if is_overtaken { fail Trouble.overtaken }
-  @own_weeks = [logbook.week]
+  if merged.week != logbook.week { fail Trouble.overtaken }
+  @own.logbooks = [merged]
 }
