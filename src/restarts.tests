@@ -293,3 +293,16 @@ test "a week that another game has finished goes unsaved, but counts for the bes
     expect screen_of(start_game("")).contains("c Continue route 1's Monday")
   })
 }
+
+test "the title shows another game's week as the best, unless it's been beaten" with scenarios {
+  set_time_limit(300s)
+  on_a_machine(() => {
+    (first, second) = (start_game("--route 1"), start_game("--route 2"))
+    first.type_text("w")
+    _ = ride_out(first, days: 5)
+    quit(first)
+    second.type_text(each("w ", "w"))
+    _ = ride_out(second, days: 5)
+    expect wait_for(second, "Best week").contains(best_with_no_mail(swims: 0, route: 1))
+  })
+}
