@@ -3,6 +3,7 @@ import sockets { FakeSignals }
 import system { FakeDisk, FakeEnv, FakeLog, FakeStdin, FakeStdout }
 import unix { FakeTerminal }
 import extra/tui
+import ./week { Logbook }
 
 with Env = FakeEnv.new(),
   Fs, Disk, FileInfo, FileControl = FakeDisk.new(),
@@ -65,4 +66,33 @@ test "--route chooses the route" {
 test "a route that isn't a number from 1 up is refused" {
   Env.arguments = ["--route", each("0", "-3", "lake", "99999999999999999999")]
   expect main() == 2
+}
+
+fn open_game(number: RouteNumber) -> State { State.load(number, :file("week.json")) }
+
+fn on_disk() -> Logbook { open_game(1).app.logbook }
+
+// Begins a week, or else rides out a day, which may begin with a swim.
+fn State.play_until_save_is_due(edit self, has_swim: Bool) {
+  if @app.logbook.week is none { return @app.begin_week() }
+  @app.continue_week()
+  if has_swim { @app.obey(:jump) }
+  while not @app.is_save_due { @app.tick() }
+}
+
+data Turn { is_second_game: Bool, has_swim: Bool, is_disk_full: Bool }
+
+test "a save leaves a game with the file's best, or with its own if it fails" (turns: [Turn; 24]) {
+  set_time_limit(300s)
+  var games = [open_game(1), open_game(2)]
+  for turn in turns {
+    edit game = games[if turn.is_second_game { 1 } else { 0 }]
+    game.play_until_save_is_due(turn.has_swim)
+    unsaved = copy game.app.logbook
+    Fs.free_bytes = if turn.is_disk_full { 0 } else { 1_000_000 }
+    game.save_if_due()
+    has_failed = turn.is_disk_full and game.app.save_trouble is some(:unwritable)
+    expect game.app.logbook.best == if has_failed { unsaved.best } else { on_disk().best }
+    expect game.app.logbook.week == unsaved.week
+  }
 }
