@@ -53,7 +53,8 @@
 - For its first second, an evening's report, Friday's too, neither offers Enter nor takes it, and a press in that second isn't remembered. Its other keys work at once. If the window gets too small during that second, it begins again when the report is back.
 - On Friday's report, Enter goes back to the title. Only `y` replaces an unfinished week.
 - A save can't be read if it's empty, has a field that this version doesn't know, or has mail that doesn't add up. The game makes its own folder when it first saves, but not a folder that `--save` names.
-- After a save fails, each later one is still tried. Until the game is closed, the title offers the unsaved week and shows the unsaved best.
+- After a save fails, each later one is still tried. Meanwhile the title offers the unsaved week and shows the unsaved best.
+- After each save, even one that finds another game's week, the title shows the best that's now in the file. It doesn't watch the file between saves.
 - If two games share a save, neither overwrites a week that the other has saved since. The later one says so and goes on unsaved, but its finished week still counts for the best.
 - Finishing a week counts as saving it, whichever week the other game is playing. The rest of that game's week goes unsaved, and one that's begun there afterwards is saved as usual. Its Friday has no warning unless the file holds an unfinished week.
 - A save that's been deleted is made afresh at the next save, even by a game that was overtaken.

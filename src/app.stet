@@ -205,8 +205,17 @@ fn App.end_run(edit self) {
 
 pub fn App.age_report(edit self, stage: ReportStage) { @report_stage = stage }
 
-// Records how the latest attempt to read or write the save went.
-pub fn App.note_save(edit self, trouble: Trouble?) {
+// `saved` is what the file holds after a save, which may be partly another game's.
+pub fn App.note_save(edit self, saved: Logbook) {
+  claim @logbook == Logbook { week: old @logbook.week, best: saved.best }
+
+  @is_save_due = false
+  @save_trouble = if saved.week == @logbook.week { none } else { :overtaken }
+  @logbook.best = saved.best
+}
+
+// Records that the save couldn't be read or written.
+pub fn App.note_failure(edit self, trouble: Trouble) {
   (@is_save_due, @save_trouble) = (false, trouble)
 }
 

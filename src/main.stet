@@ -28,7 +28,7 @@ fn State.load(number: RouteNumber, place: save.Place) -> State {
   var file = SaveFile.new(place)
   logbook = file.load() catch trouble {
     var app = App.new(number)
-    app.note_save(trouble)
+    app.note_failure(trouble)
     return State { app, file }
   }
 
@@ -43,8 +43,11 @@ fn State.save_if_due(edit self) {
   if not @app.is_save_due { return }
 
   // A signal mustn't cancel the save.
-  as_cleanup(() => @file.store(@app.logbook)) catch trouble { return @app.note_save(trouble) }
-  @app.note_save(none)
+  saved = as_cleanup(() => @file.store(@app.logbook)) catch trouble {
+    return @app.note_failure(trouble)
+  }
+
+  @app.note_save(saved)
 }
 
 // Takes over the terminal, runs the view until it ends, and then puts the terminal back.

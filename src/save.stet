@@ -107,8 +107,9 @@ spec fn Ownership.is_mid_week(self) -> Bool {
   not @is_week_new and every own in @logbooks { own.week is not none }
 }
 
+// Returns what's now in the file, whose week differs from `logbook`'s if this game was overtaken.
 // However this is stopped, the file is the old one or the new one, and never a part.
-pub fn SaveFile.store(edit self, logbook: Logbook) fails Trouble {
+pub fn SaveFile.store(edit self, logbook: Logbook) -> Logbook fails Trouble {
   path = @place.path()
   @own.logbooks.push_unique(logbook)
   if logbook.week?.day is some(:monday) { @own.is_week_new = true }
@@ -124,6 +125,6 @@ pub fn SaveFile.store(edit self, logbook: Logbook) fails Trouble {
     fail Trouble.unwritable
   }
 
-  if merged.week != logbook.week { fail Trouble.overtaken }
-  @own.logbooks = [merged]
+  if merged.week == logbook.week { @own.logbooks = [merged] }
+  merged
 }

@@ -1,6 +1,7 @@
 import sim
 import system { FakeDisk, FakeLog }
 import tasks
+import ./app { App }
 import ./route { RouteNumber }
 import ./week { FinishedWeek, Tally }
 
@@ -34,7 +35,7 @@ test "a missing save is a fresh start, and reading it makes nothing" {
 test "each day of a week reads back as it was saved" {
   var file = new_file()
   for days in 0..=5 {
-    file.store(after_days(days))
+    _ = file.store(after_days(days))
     expect on_disk() == after_days(days)
   }
 }
@@ -66,24 +67,25 @@ test "a save that's junk, or whose mail doesn't add up, can't be read and is lef
 
 test "a save that can't be written is left alone, and the next one is still tried" {
   var file = new_file()
-  file.store(after_days(0))
+  _ = file.store(after_days(0))
   Fs.free_bytes = 0
   expect file.store(after_days(1)) fails :unwritable
   expect on_disk() == after_days(0)
   Fs.free_bytes = 1_000_000
-  file.store(after_days(2))
+  _ = file.store(after_days(2))
   expect on_disk() == after_days(2)
 }
 
 test "a game that has been overtaken keeps the other's days, and still adds a better week" {
   var first = new_file(), second = new_file()
-  first.store(after_days(0))
+  _ = first.store(after_days(0))
   _ = second.load()
-  first.store(after_days(3))
-  expect second.store(after_days(1)) fails :overtaken
+  _ = first.store(after_days(3))
+  expect second.store(after_days(1)) == after_days(3)
   expect on_disk() == after_days(3)
-  expect second.store(Logbook { best: best_of(45) }) fails :overtaken
-  first.store(after_days(4))
+  expect second.store(Logbook { best: best_of(45) })
+    == Logbook { ..after_days(3), best: best_of(45) }
+  _ = first.store(after_days(4))
   expect on_disk() == Logbook { ..after_days(4), best: best_of(45) }
 }
 
@@ -116,8 +118,9 @@ fn open_game() -> OpenGame {
 }
 
 fn OpenGame.save(edit self, fault: Fault?) {
-  @is_warned = false
-  with_fault(fault, () => @file.store(@logbook) catch _ { @is_warned = true })
+  var app = App.new(1, @logbook)
+  with_fault(fault, () => app.note_save(@file.store(@logbook)) catch e { app.note_failure(e) })
+  @is_warned = app.save_trouble is not none
 }
 
 fn OpenGame.begin_week(edit self, route: RouteNumber, fault: Fault? = none) {
@@ -213,8 +216,8 @@ test "a week that's finished just as another game saves a day of it stays finish
     _ = tasks.map([0, 1], seat => {
       var file = copy games[seat].file
       days = if seat == 0 { 5 } else { 2 }
-      file.store(after_days(days)) catch _ { return }
-      if days == 5 { Log.line("5") }
+      saved = file.store(after_days(days)) catch _ { return }
+      if days == 5 and saved.week is none { Log.line("5") }
     })
   })
 
@@ -225,7 +228,7 @@ test "games that finish at the same time leave the best of their weeks" {
   simulate(() => {
     saved = tasks.map([41, 43, 42], delivered => {
       var file = new_file()
-      file.store(Logbook { best: best_of(delivered) }) catch _ { return 0 }
+      _ = file.store(Logbook { best: best_of(delivered) }) catch _ { return 0 }
       delivered
     })
 
@@ -239,17 +242,18 @@ fn last_logged() -> Int { Log.lines.filter_map(line => line.to_int()).last() els
 
 test "crashes, a failing disk and a power cut lose neither the best nor a day that was saved" {
   var first = new_file()
-  first.store(after_days(0))
+  _ = first.store(after_days(0))
   simulate(() => sim.with_crashes(() => {
     var file = new_file()
     logbook = file.load() catch _ { return }
     day = logbook.week?.day else return
     for days in Int(day) + 1..=5 {
-      file.store(after_days(days)) catch trouble {
+      saved = file.store(after_days(days)) catch trouble {
         expect trouble is :unwritable
         continue
       }
 
+      expect saved == after_days(days)
       Log.line("{days}")
     }
   }))
@@ -261,10 +265,10 @@ test "crashes, a failing disk and a power cut lose neither the best nor a day th
 
 test "a power cut in the middle of a save leaves the old one or the new one" {
   var file = new_file()
-  file.store(after_days(1))
+  _ = file.store(after_days(1))
   Disk.power_loss_after = each(0..12)
   is_saved = {
-    file.store(after_days(2))
+    _ = file.store(after_days(2))
     true
   } catch _ {
     false
