@@ -178,14 +178,14 @@ test "a single route saves nothing" with scenarios {
   })
 }
 
+const perfect_until_friday: Text =
+  `{"week":{"route":1,"day":"friday","leftovers":{"aboard":[],"posted":[]},`
+    + `"tally":{"delivered":40,"on_time":40,"collected":28,"times_fished_out":0}}}`
+
 test "after Friday, a fresh start shows the best and has nothing to continue" with scenarios {
   set_time_limit(300s)
   on_a_machine(() => {
-    write_file(
-      "mine",
-      `{"week":{"route":1,"day":"friday","leftovers":{"aboard":[],"posted":[]},`
-        + `"tally":{"delivered":40,"on_time":40,"collected":28,"times_fished_out":0}}}`,
-    )
+    write_file("mine", perfect_until_friday)
     process = start_game("--save mine")
     _ = press(process, "c", until: "Delivered")
     var game = Game.new(1, :express, :friday)
@@ -259,11 +259,6 @@ fn ride_out(process: HostProcess, days: Int = 1) -> Text {
   report
 }
 
-fn quit(process: HostProcess) {
-  process.type_text("q")
-  expect process.wait_for_exit(1s) == 0
-}
-
 fn best_with_no_mail(swims: Int, route: Int) -> Text {
   "Best week: 0 delivered, 0 on time, 0 collected, {swims} fished out, route {route}"
 }
@@ -279,7 +274,7 @@ test "a week that another game has finished goes unsaved, but counts for the bes
     _ = ride_out(first)
     first.type_text(" ")
     _ = ride_out(first, days: 3)
-    quit(first)
+    leave(first, :q)
 
     second.type_text("c")
     for _ in 0..2 { expect ride_out(second).contains(warning) }
@@ -300,9 +295,64 @@ test "the title shows another game's week as the best, unless it's been beaten" 
     (first, second) = (start_game("--route 1"), start_game("--route 2"))
     first.type_text("w")
     _ = ride_out(first, days: 5)
-    quit(first)
+    leave(first, :q)
     second.type_text(each("w ", "w"))
     _ = ride_out(second, days: 5)
     expect wait_for(second, "Best week").contains(best_with_no_mail(swims: 0, route: 1))
+  })
+}
+
+table Exit     | code: Int {
+  q            | 0
+  ctrl_c       | 130
+  sigterm      | 143
+  sighup       | 129
+  closed_input | 130
+}
+
+fn leave(process: HostProcess, exit: Exit) {
+  match exit {
+    :q => process.type_text("q")
+    :ctrl_c => process.type_text("\x03")
+    :sigterm => process.signal(:term)
+    :sighup => process.signal(:hup)
+    :closed_input => process.close_input()
+  }
+
+  expect process.wait_for_exit(1s) == exit.code
+}
+
+// Rides out Friday with junk in the save, and stops at its report.
+fn at_unsaved_friday() -> HostProcess {
+  write_file("mine", perfect_until_friday)
+  process = start_game("--save mine")
+  process.type_text("c")
+  write_file("mine", "junk")
+  expect ride_to_report(process).contains("The save can't be read")
+  process
+}
+
+test "a Friday that couldn't be saved is saved as the game ends" with scenarios {
+  set_time_limit(300s)
+  on_a_machine(() => {
+    process = at_unsaved_friday()
+    write_file("mine", perfect_until_friday)
+    _ = press(process, "\r", until: "Cast off")
+    leave(process, each(Exit.all))
+    title = screen_of(start_game("--save mine"))
+    best = "Best week: 40 delivered, 40 on time, 28 collected, 0 fished out, route 1"
+    expect title.contains(best) and not title.contains("Continue")
+  })
+}
+
+test "quitting leaves junk alone, and makes no file if only the first read failed" with scenarios {
+  set_time_limit(300s)
+  on_a_machine(() => {
+    leave(at_unsaved_friday(), :q)
+    expect read_file("mine") == "junk"
+    process = start_game("--save mine")
+    scenarios.remove_file("mine")
+    leave(process, :q)
+    expect read_file("mine") is none
   })
 }
