@@ -356,3 +356,73 @@ test "quitting leaves junk alone, and makes no file if only the first read faile
     expect read_file("mine") is none
   })
 }
+
+type Fault = junk | full_disk | failing_disk
+
+// The fault is put right afterwards.
+fn with_fault(fault: Fault?, story: fn()) {
+  good = read_file("mine") else panic("there's no save")
+  match fault {
+    some(:junk) => write_file("mine", "junk")
+    some(:full_disk) => scenarios.set_disk_fault(:full)
+    some(:failing_disk) => scenarios.set_disk_fault(:error)
+    none => {}
+  }
+
+  story()
+  scenarios.set_disk_fault(:ok)
+  if fault is some(:junk) { write_file("mine", good) }
+}
+
+fn offer_on(title: Str) -> Text? { (try title.cut_text("c Continue ").1).cut('\n').0.trim() }
+
+test "however and wherever the game ends, it saves exactly if the latest save failed" (
+  faults: [Fault?; 2],
+  screen: u8,
+  exit: Exit,
+) with scenarios {
+  on_a_machine(() => {
+    write_file("mine", perfect_until_friday)
+    process = start_game("--save mine")
+    for fault in faults {
+      with_fault(fault, () => { _ = press(process, "wy", until: "Delivered") })
+      _ = press(process, "pn", until: "Continue")
+    }
+
+    offer = offer_on(screen_of(process))
+    process.type_text(["", "c", "cp", "w", "3"][screen % 5])
+    if faults[1] is none { scenarios.remove_file("mine") }
+    leave(process, exit)
+    if faults[1] is none {
+      expect read_file("mine") is none
+    } else {
+      expect offer_on(screen_of(start_game("--save mine"))) == offer
+    }
+  })
+}
+
+test "quitting mid-day after a failed save keeps that morning" with scenarios {
+  set_time_limit(300s)
+  on_a_machine(() => {
+    process = start_game("--route 1 --save mine")
+    _ = press(process, "w", until: "Delivered")
+    with_fault(:full_disk, () => { expect ride_out(process).contains("can't be written") })
+    _ = press(process, " ", until: "SPLASH!")
+    leave(process, :q)
+    morning = press(start_game("--save mine"), "c", until: "Delivered")
+    expect morning.starts_with(" Tuesday ") and morning.contains("0/14   Fished out 0")
+  })
+}
+
+test "quitting after a failed save leaves alone what another game has saved since" with scenarios {
+  on_a_machine(() => {
+    write_file("mine", perfect_until_friday)
+    process = start_game("--route 1 --save mine")
+    with_fault(:full_disk, () => { _ = press(process, "wy", until: "Can't save") })
+    finished = `{"best":{"route":1,"tally":{"delivered":40}}}`
+    write_file("mine", each(perfect_until_friday.replace(`"route":1`, `"route":2`), finished))
+    title = screen_of(start_game("--route 1 --save mine"))
+    leave(process, :q)
+    expect screen_of(start_game("--route 1 --save mine")) == title
+  })
+}
