@@ -20,6 +20,7 @@
 14. A skip by itself moves no letter and changes no count, short of ending the day.
 15. A sideways arrow that I pressed on the way down never turns me away from the boat at a pier's end.
 16. A week that one game has finished and saved isn't brought back by another that was playing it.
+17. If the save can be read and written when I quit, I keep my best week, and every finished day that another game hasn't overtaken.
 
 ## Other rules
 - Only deliveries are points. Outgoing mail is a count of its own, and a letter counts once it's aboard.
@@ -54,6 +55,7 @@
 - On Friday's report, Enter goes back to the title. Only `y` replaces an unfinished week.
 - A save can't be read if it's empty, has a field that this version doesn't know, or has mail that doesn't add up. The game makes its own folder when it first saves, but not a folder that `--save` names.
 - After a save fails, each later one is still tried. Meanwhile the title offers the unsaved week and shows the unsaved best.
+- If the latest save failed, it's tried once more as the game ends, by `q`, Ctrl-C, SIGTERM or closing the terminal. That changes neither the exit code nor what's printed. Otherwise quitting writes nothing. A save that finds another game's week hasn't failed, and the read at the start isn't a save.
 - After each save, even one that finds another game's week, the title shows the best that's now in the file. It doesn't watch the file between saves.
 - If two games share a save, neither overwrites a week that the other has saved since. The later one says so and goes on unsaved, but its finished week still counts for the best.
 - Finishing a week counts as saving it, whichever week the other game is playing. The rest of that game's week goes unsaved, and one that's begun there afterwards is saved as usual. Its Friday has no warning unless the file holds an unfinished week.

@@ -53,10 +53,15 @@ fn State.save_if_due(edit self) {
 // Takes over the terminal, runs the view until it ends, and then puts the terminal back.
 fn run_on_screen(edit state: State) -> ui.Ending {
   (ending, received) = terminal.full_screen(time_to_stop, screen => with ScreenIo = screen.io() {
-    ui.run(edit state, ui.Options { uses_mouse: false }, (edit draft, edit provider) => {
+    ended_by = ui.run(edit state, ui.Options { uses_mouse: false }, (edit draft, edit provider) => {
       with ui.View = edit provider { view.show(edit draft.app) }
       draft.save_if_due()
     })
+
+    // Signals are still caught here, so a second one can't cut this short. If it fails too, the
+    // player has already been warned.
+    as_cleanup(() => state.file.retry_if_failed()) catch _ {}
+    ended_by
   })
 
   // If a signal stopped the program, it exits by that signal once main has returned.

@@ -41,7 +41,8 @@ fn Place.path(self) -> Path {
 // A week is new until one of its saves has read the file.
 data Ownership { logbooks: List<Logbook> = [], is_week_new: Bool = false }
 
-pub type SaveFile { place: Place, own: Ownership = Ownership {} }
+// `unsaved` is what the latest save was given, if it failed.
+pub type SaveFile { place: Place, own: Ownership = Ownership {}, unsaved: Logbook? = none }
 
 pub fn SaveFile.new(take place: Place) -> SaveFile { SaveFile { place } }
 
@@ -108,11 +109,21 @@ spec fn Ownership.is_mid_week(self) -> Bool {
 }
 
 // Returns what's now in the file, whose week differs from `logbook`'s if this game was overtaken.
-// However this is stopped, the file is the old one or the new one, and never a part.
 pub fn SaveFile.store(edit self, logbook: Logbook) -> Logbook fails Trouble {
-  path = @place.path()
   @own.logbooks.push_unique(logbook)
   if logbook.week?.day is some(:monday) { @own.is_week_new = true }
+  @write(logbook)
+}
+
+// This doesn't go through `store`, where a Monday would count as a week begun afresh.
+pub fn SaveFile.retry_if_failed(edit self) fails Trouble {
+  if @unsaved is some(logbook) { _ = @write(logbook) }
+}
+
+// However this is stopped, the file is the old one or the new one, and never a part.
+fn SaveFile.write(edit self, logbook: Logbook) -> Logbook fails Trouble {
+  @unsaved = logbook
+  path = @place.path()
   var merged = Logbook {}
   {
     if @place is :own_folder(folder) { io.make_private_folders(folder) }
@@ -125,6 +136,7 @@ pub fn SaveFile.store(edit self, logbook: Logbook) -> Logbook fails Trouble {
     fail Trouble.unwritable
   }
 
+  @unsaved = none
   if merged.week == logbook.week { @own.logbooks = [merged] }
   merged
 }
