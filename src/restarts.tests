@@ -427,6 +427,25 @@ test "quitting after a failed save leaves alone what another game has saved sinc
   })
 }
 
+test "a save that fails after a signal has come is tried again too" with scenarios {
+  on_a_machine(() => {
+    (stuck, process) = (start_game("--route 1 --save mine"), start_game("--route 2 --save mine"))
+
+    // The first game holds the file for longer than the second will wait, and then dies.
+    scenarios.set_disk_fault(:slow(10s))
+    stuck.type_text("w")
+    _ = tasks.sleep(100ms)
+    scenarios.set_disk_fault(:ok)
+    process.type_text("w")
+    _ = tasks.sleep(1s)
+    process.signal(:term)
+    expect process.wait_for_exit(2s) is none and read_file("mine") is none
+    stuck.signal(:kill)
+    expect process.wait_for_exit(1s) == Exit.sigterm.code
+    expect screen_of(start_game("--save mine")).contains("c Continue route 2's Monday")
+  })
+}
+
 fn expect_varied_routes(titles: [Text]) {
   routes = titles.filter_map(title => (try title.cut_text("Route ").1).cut('\n').0.trim().to_int())
   expect routes.size == titles.size and routes.all(route => 1 <= route <= 9999)
