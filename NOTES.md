@@ -1,7 +1,8 @@
 # Notes
 
 ## Open questions
-- Has a pier been passed once no jump can reach it? "Next:" moves on at that moment, when the bow is beyond the first plank but may be alongside the pier for up to 0.6 seconds more. Today it has, so `f` goes by "Next:" and skips to the pier after.
+- Does Enter at the lighthouse end a run down? It can be pressed two rows before the path ends. Today it does, so a ← or → that's waiting is forgotten then too.
+- Should a week that never got into the save, because another game's was there, be saved once that one is finished? Today it isn't, even on another route, since finishing counts as saving.
 
 ## Rules that must always hold
 1. The boat never stops or waits for me, whatever I press.
@@ -39,6 +40,7 @@
 - The news of a wrong delivery offers Enter only while the carrier is at that box. A swap takes 0.4 seconds, and Enter does nothing, and isn't offered, until it's over.
 - The hints lead to the next house whose parcel is in the satchel, and never back to one that's been passed.
 - Only the bow can be jumped from. The carrier walks there unprompted after coming aboard.
+- A pier has been passed once no jump can reach it, though the bow may be alongside for up to 0.6 seconds more. "Next:" moves on then, and `f` goes by "Next:".
 - A skip leaves the game just as waiting would, on the first tick that the bow is 15 columns west of the next pier. News ages by the time that's skipped. From there until "Next:" moves on, `f` does nothing.
 - The carrier lands running. A turn that's asked for early waits until there's a way to take it, and a sideways turn at a run waits for the lane.
 - A sideways turn that's still waiting when a run down ends, at a pier's end or the lighthouse, is forgotten, and the carrier stands facing down. That includes a run that ends with a swap at the lighthouse.

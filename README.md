@@ -46,7 +46,13 @@ On the title, `w` begins a week on the route shown, and `c` continues an unfinis
 - Each evening has a report, and Enter casts off again, though not in the report's first second. A finished day can't be replayed.
 - The title shows your best week: most delivered, then most on time, then most collected, then fewest swims.
 
-The week and the best are saved when a week begins and as each day ends, in `$XDG_STATE_HOME/mailboat/week.json`, or else `~/.local/state/mailboat/week.json`. `--save FILE` chooses another file, in a folder that exists. Quitting mid-day goes back to that morning. If the save can't be read or written, the game says so, leaves it alone and goes on unsaved. A single route saves nothing.
+The week and the best are saved when a week begins and as each day ends, in `$XDG_STATE_HOME/mailboat/week.json`, or else `~/.local/state/mailboat/week.json`. `--save FILE` chooses another file, in a folder that exists. Quitting mid-day goes back to that morning. If the save can't be read or written, the game says so, leaves it alone and goes on unsaved. If the latest save failed, it's tried once more as the game ends, so put the trouble right before you quit. A single route saves nothing.
+
+The usual `week.json` can't be a link to a file in another folder, since the game has no access there. Use `--save` with that file, or link the whole `mailboat` folder.
+
+Two games can share a save. Once one has saved a day or finished a week, the other says so, and the rest of its week goes unsaved, though it still counts for the best. A week that's begun there after the first is finished is saved as usual.
+
+A game goes only by what's in the save, which doesn't say who wrote it. So two weeks are the same week whenever they have the same route, day, counts and leftover mail. If one game finishes a week and then plays a new one to the very morning that the other game last saved or loaded, the other takes it for its own and saves over it. And a game whose saves have all failed since its week began may not notice that a week was finished meanwhile.
 
 ## What's proved
 A tick is a twentieth of a second. A command is picking a parcel, steering, jumping or swapping. The logbook is what's saved: the unfinished week and the best one.
@@ -82,7 +88,7 @@ A tick is a twentieth of a second. A command is picking a parcel, steering, jump
 - A day's end makes one entry in the logbook, and asks for a save. An entry moves the week on to the next morning, with that day's leftovers, and Friday's leaves nothing to continue. That the day entered is the one that you just played is only tested.
 - No command, and no other tick or skip, changes the logbook. Nor does starting again, going to the title or playing a single route.
 - Weeks are ranked in the order above, and a tie keeps the older. Entering a day never makes the best worse, and entering Friday leaves it at least as good as that week. That a week is ranked and kept with its true counts and route is only tested.
-- The logbook reads back from its JSON unchanged. Merging it with a save keeps the better of the two best weeks, and any unfinished week that's another game's. Telling this game's weeks from another's is only tested.
+- The logbook reads back from its JSON unchanged. Merging it with a save keeps the better of the two best weeks, and any unfinished week that's another game's. Where the save's week has been finished, it takes a new week, and never one that had already been loaded, saved or overtaken. A fresh save takes any. Keeping track of which weeks are this game's, and which are new, is only tested.
 
 **The words and the timer**
 - While the hint or the news has the word "Enter" in it, the swap command delivers a parcel or takes a wrong one back, and no command puts a letter in the wrong box.
@@ -99,12 +105,15 @@ The proofs begin at commands and timer beats, and end at numbers and lines of te
 - That a report ignores Enter for its first second, even after a slow save.
 - That routes can be finished dry and with all their mail. A scripted player does so on all 9999 that the game draws, at every pace and on every day of the week. Higher numbers, which only `--route` gives, are sampled.
 - That each morning is given the leftovers of the night before, and the week's four counts, including what's on time. Weeks with stray keys are compared with a ledger of every letter. That the counts and the leftovers add up is also checked at every day's end but Friday's, and whenever a save is read.
-- The file itself: that a day is on the disk before its report shows, that it's there after a restart, and that a bad save is left alone. Tests use kills, power cuts, a failing disk and two games at once. REVIEWS.md has two known bugs with games that share a save.
+- The file itself: that a day is on the disk before its report shows, that it's there after a restart, and that a bad save is left alone. Tests use kills, power cuts, a failing disk and two games at once. Two games' drawn turns are compared with a model of whose week is saved.
+- That a failed save is tried again however the game ends, short of a kill, and that the title has the file's best after each save.
+- That routes vary, both at the start and with `n`.
 - Each day's dogs, rain and fog, whom the reports name, that bundles are packed whole, and that every line fits.
 - The shape of a detour, the boat's speed across the water there, and that it clears the shore.
 - The hints' arrows and keys. The first arrow is tried from every spot on route 1's first headland, and the keys at its three boxes, with each order of packing. On drawn routes and on any day of a week, a player who presses stray keys and then only obeys the line that's shown, be it news or a hint, gets back aboard, by way of the lake if need be, unless the route ends first.
 - That what's said in the air is true of where the jump ends. Space is tried on every tick of scripted runs of route 1.
 - That news is shown only while it's true.
+- That sideways arrows change nothing on the way down a pier or a lighthouse's path.
 - Running, dogs, wet planks, packing, and where the route ends.
 - That nothing panics. Arithmetic, indexes and the rule that detours don't overlap are checked at run time.
 

@@ -1,4 +1,5 @@
 # Reviews
+The bugs in both reviews of 2027-01-08 have since been fixed, and their questions settled.
 
 ## 2027-01-08, at 3ca8573
 Two small bugs. Both need two games open on one save, and neither loses a saved day.
