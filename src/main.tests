@@ -38,6 +38,14 @@ test "with Space held down, a jump and a swim still take 3.1 seconds" {
   expect main() == 0 and last_screen().contains("Fished out {times_fished_out}")
 }
 
+test "q exits with 0 from a window that has become too small" {
+  run_as_written()  // If the q were lost, the program would rightly keep running.
+  Terminal.after(1s, 79, 24)
+  Signals.after(1s, :winch)
+  Stdin.after(2s, "q")
+  expect main() == 0 and last_screen().contains("The lake needs a window of 80 by 24.")
+}
+
 test "Ctrl-C isn't a success" {
   run_as_written()
   Stdin.after(1s, "\x03")

@@ -467,3 +467,48 @@ test "twenty uses of n don't all show the same route" with scenarios {
     expect_varied_routes(titles)
   })
 }
+
+// Rides out route 1's Monday, and returns what's then in the save.
+fn save_a_tuesday() -> Text {
+  process = start_game("--route 1 --save mine")
+  process.type_text("w")
+  _ = ride_to_report(process)
+  leave(process, :q)
+  read_file("mine") else panic("Monday wasn't saved")
+}
+
+test "the question names both routes, and Esc keeps the saved week" with scenarios {
+  set_time_limit(300s)
+  on_a_machine(() => {
+    saved = save_a_tuesday()
+    process = start_game("--route 77 --save mine")
+    title = screen_of(process)
+    expect title.contains("Route 77") and title.contains("c Continue route 1's Tuesday")
+    question = press(process, "w", until: "Replace your unfinished week?")
+    expect question.contains("│ You'd lose route 1's Tuesday, and begin again  │")
+    expect question.contains("│ on route 77.  ")
+    process.type_text("\x1b")
+    _ = tasks.sleep(1s)
+    expect screen_of(process) == title
+    leave(process, :q)
+    expect read_file("mine") == saved
+  })
+}
+
+test "a save of 100,000 bytes is read, and a larger one is left alone" with scenarios {
+  set_time_limit(300s)
+  on_a_machine(() => {
+    saved = save_a_tuesday()
+    write_file("mine", saved.pad_end(100_000))
+    expect screen_of(start_game("--save mine")).contains("c Continue route 1's Tuesday")
+
+    write_file("mine", saved.pad_end(100_001))
+    process = start_game("--save mine")
+    title = screen_of(process)
+    expect not title.contains("Continue")
+    expect title.contains("The save can't be read. It's left as it is, and play goes on unsaved.")
+    expect press(process, "w", until: "Delivered").starts_with(" Monday   Can't save")
+    leave(process, :q)
+    expect read_file("mine") == saved.pad_end(100_001)
+  })
+}

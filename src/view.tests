@@ -700,3 +700,67 @@ test "a report that's hidden in its first second gets a whole one when it's back
   player.wait(1)
   expect player.screen().contains("cast off")
 }
+
+test "Space on the title begins a Sunday cruise, and the hint follows a jump into the lake" {
+  var player = after_pressing(" ")
+  expect player.screen().starts_with(" Sunday cruise ")
+  expect player.lines().0 == "Press the number of Lindgren's parcel."
+  player.press("3")
+  expect player.lines().0 == "Space jumps. Go early: you keep the boat's speed."
+  player.press(" ")
+  expect player.lines().0 == "Out over the water..."
+  player.wait(50)
+  expect player.lines().0 == "Hold on. The crew is fishing you out."
+}
+
+test "before a headland, the hint asks for all three parcels until they're packed" {
+  var player = after_pressing("2")
+  while not player.screen().contains("Next: Baxter, Ito, Wrigley") { player.wait(1) }
+  for key in ["2", "0", "4"] {
+    expect player.lines().0 == "A headland! Pack all three in order. Stay ashore."
+    player.press(key)
+  }
+
+  expect player.lines().0 == "Space jumps. Go early: you keep the boat's speed."
+}
+
+test "an empty hand only collects, and someone who then waits is told that the stern has passed" {
+  var player = after_pressing("2f")
+  player.wait(60)
+  player.press(" ")
+  player.wait(40)
+  player.press("\r")
+  expect player.lines().0 == "Nothing delivered." and player.screen().contains("Satchel: +1 out")
+  while player.screen().contains("Time left") { player.wait(1) }
+  expect player.lines().0 == "Missed it! ↓ down the pier, to be fished out."
+  expect player.screen().lines()[19].trim().ends_with("The stern has passed")
+}
+
+test "with nothing delivered, the verdict is about the mail until the fourth swim" {
+  (swims, verdict) =
+    each((3, "The postmaster would like a word."), (4, "The fish are starting to know you."))
+
+  var player = after_pressing("2")
+  for swim in 1..=swims {
+    player.press(" ")
+    player.wait(62)
+    expect player.app.game.times_fished_out == swim
+    player.wait(32)
+  }
+
+  screen = player.finish_day(none)
+  expect screen.contains("Letters delivered    0 of 10") and screen.contains(verdict)
+}
+
+test "a window that's too small for the title says so, and takes only q" {
+  var player = Player { app: App.new(1), session: ui.Session.new((79, 24)) }
+  notice = "The lake needs a window of 80 by 24. Enlarge it, or press q to quit."
+  expect player.screen().trim() == notice
+  player.press("2")
+  player.session.resize((80, 24))
+  expect player.screen().contains("THE MAIL BOAT JUMPER") and player.app == App.new(1)
+  player.session.resize((79, 24))
+  expect player.screen().trim() == notice
+  player.press("q")
+  expect player.session.has_quit()
+}
