@@ -2,8 +2,9 @@
 import ./advice
 import ./boat { Pace }
 import ./game { Command, Game, News }
+import ./ownership { Merged }
 import ./route { RouteNumber }
-import ./save { Trouble }
+import ./save { Trouble, Warning }
 import ./scene
 import ./space { Point, ticks_per_second }
 import ./week { Logbook, Week }
@@ -12,6 +13,9 @@ pub type Screen = title | confirming | playing | paused | report
 
 // An evening's report takes Enter only once it's settled.
 pub type ReportStage = unpainted | fresh | settled
+
+// Why the logbook has to be saved.
+pub type DueSave = new_week | end_of_day
 
 const notice_ticks = ticks_per_second * 3 / 2
 
@@ -27,8 +31,8 @@ pub type App {
   pub readonly week: Week? = none,
   pub readonly logbook: Logbook,
   pub readonly report_stage: ReportStage = :unpainted,
-  pub readonly is_save_due: Bool = false,
-  pub readonly save_trouble: Trouble? = none,
+  pub readonly due_save: DueSave? = none,
+  pub readonly save_warning: Warning? = none,
   notice: Notice? = none,
 }
   // A run goes on by itself, so it never goes on with its hint hidden.
@@ -64,10 +68,10 @@ pub fn App.ask_for_week(edit self) {
 }
 
 pub fn App.begin_week(edit self) {
-  claim @logbook.best == old @logbook.best and @is_save_due
+  claim @logbook.best == old @logbook.best and @due_save is some(:new_week)
 
   @logbook.week = Week.new(@game.route.number)
-  @is_save_due = true
+  @due_save = :new_week
   @continue_week()
 }
 
@@ -154,9 +158,9 @@ pub fn App.tick(edit self) {
   // Only the end of a week's day goes in the logbook, and it does so once.
   claim @week == old @week
   claim if old @screen is :playing and @screen is :report and @week is not none {
-    Logbook.end_day.calls.size == 1 and @is_save_due
+    Logbook.end_day.calls.size == 1 and @due_save is some(:end_of_day)
   } else {
-    @logbook == old @logbook and @is_save_due == old @is_save_due
+    @logbook == old @logbook and @due_save == old @due_save
   }
 
   // Every command is the player's own.
@@ -186,9 +190,9 @@ pub fn App.skip(edit self) {
 
   claim @week == old @week
   claim if old @screen is :playing and @screen is :report and @week is not none {
-    Logbook.end_day.calls.size == 1 and @is_save_due
+    Logbook.end_day.calls.size == 1 and @due_save is some(:end_of_day)
   } else {
-    @logbook == old @logbook and @is_save_due == old @is_save_due
+    @logbook == old @logbook and @due_save == old @due_save
   }
 
   if @screen is not :playing or not @game.skip() { return }
@@ -200,23 +204,23 @@ fn App.end_run(edit self) {
   (@screen, @report_stage) = (:report, :unpainted)
   morning = @week else return
   @logbook.end_day(morning, @game)
-  @is_save_due = true
+  @due_save = :end_of_day
 }
 
 pub fn App.age_report(edit self, stage: ReportStage) { @report_stage = stage }
 
-// `saved` is what the file holds after a save, which may be partly another game's.
-pub fn App.note_save(edit self, saved: Logbook) {
-  claim @logbook == Logbook { week: old @logbook.week, best: saved.best }
+// Records a save that reached the file, whose best may be another game's.
+pub fn App.note_save(edit self, saved: Merged) {
+  claim @logbook == Logbook { week: old @logbook.week, best: saved.logbook.best }
 
-  @is_save_due = false
-  @save_trouble = if saved.week == @logbook.week { none } else { :overtaken }
-  @logbook.best = saved.best
+  @due_save = none
+  @save_warning = if saved.is_overtaken { :overtaken } else { none }
+  @logbook.best = saved.logbook.best
 }
 
 // Records that the save couldn't be read or written.
 pub fn App.note_failure(edit self, trouble: Trouble) {
-  (@is_save_due, @save_trouble) = (false, trouble)
+  (@due_save, @save_warning) = (none, :failed(trouble))
 }
 
 fn announce(edit notice: Notice?, news: News?, game: Game) {

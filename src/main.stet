@@ -37,13 +37,15 @@ fn State.load(number: RouteNumber, place: save.Place) -> State {
 
 // This follows every pass of the view, so a day is on the disk before its report is painted.
 fn State.save_if_due(edit self) {
-  claim SaveFile.store.calls.size == if old @app.is_save_due { 1 } else { 0 }
-  claim before SaveFile.store(_, logbook) { logbook == old @app.logbook }
+  claim SaveFile.store.calls.size == if old @app.due_save is none { 0 } else { 1 }
+  claim before SaveFile.store(_, logbook, is_first) {
+    logbook == old @app.logbook and is_first == (old @app.due_save is some(:new_week))
+  }
 
-  if not @app.is_save_due { return }
+  due = @app.due_save else return
 
   // A signal mustn't cancel the save.
-  saved = as_cleanup(() => @file.store(@app.logbook)) catch trouble {
+  saved = as_cleanup(() => @file.store(@app.logbook, begins_week: due is :new_week)) catch trouble {
     return @app.note_failure(trouble)
   }
 

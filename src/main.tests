@@ -85,7 +85,7 @@ fn State.play_until_save_is_due(edit self, has_swim: Bool) {
   if @app.logbook.week is none { return @app.begin_week() }
   @app.continue_week()
   if has_swim { @app.obey(:jump) }
-  while not @app.is_save_due { @app.tick() }
+  while @app.due_save is none { @app.tick() }
 }
 
 data Turn { is_second_game: Bool, has_swim: Bool, is_disk_full: Bool }
@@ -99,7 +99,7 @@ test "a save leaves a game with the file's best, or with its own if it fails" (t
     unsaved = copy game.app.logbook
     Fs.free_bytes = if turn.is_disk_full { 0 } else { 1_000_000 }
     game.save_if_due()
-    has_failed = turn.is_disk_full and game.app.save_trouble is some(:unwritable)
+    has_failed = turn.is_disk_full and game.app.save_warning is some(:failed(:unwritable))
     expect game.app.logbook.best == if has_failed { unsaved.best } else { on_disk().best }
     expect game.app.logbook.week == unsaved.week
   }

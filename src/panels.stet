@@ -27,7 +27,7 @@ pub fn above(app: App) {
   mail = game.mail
   ui.row(gap: 3, padding: (1, 0), () => {
     ui.label(app.run_title(), style: bright)
-    if app.week is not none and app.save_trouble is not none {
+    if app.week is not none and app.save_warning is not none {
       ui.label("Can't save", style: urgent)
     }
 

@@ -3,7 +3,7 @@ import system { FakeDisk, FakeLog }
 import tasks
 import ./app { App }
 import ./route { RouteNumber }
-import ./week { FinishedWeek, Tally }
+import ./week { FinishedWeek, Tally, Week }
 
 with Fs, Disk, FileInfo, FileControl = FakeDisk.new(), Log = FakeLog.new()
 
@@ -35,7 +35,7 @@ test "a missing save is a fresh start, and reading it makes nothing" {
 test "each day of a week reads back as it was saved" {
   var file = new_file()
   for days in 0..=5 {
-    _ = file.store(after_days(days))
+    _ = file.store(after_days(days), begins_week: days == 0)
     expect on_disk() == after_days(days)
   }
 }
@@ -61,13 +61,13 @@ test "a save that's junk, or whose mail doesn't add up, can't be read and is lef
   Fs.files["week.json"] = copy bad.bytes
   var file = new_file()
   expect file.load() fails :unreadable
-  expect file.store(after_days(0)) fails :unreadable
+  expect file.store(after_days(0), begins_week: true) fails :unreadable
   expect io.read_text("week.json") == bad
 }
 
 test "a save that can't be written is left alone, and the next one is still tried" {
   var file = new_file()
-  _ = file.store(after_days(0))
+  _ = file.store(after_days(0), begins_week: true)
   Fs.free_bytes = 0
   expect file.store(after_days(1)) fails :unwritable
   expect on_disk() == after_days(0)
@@ -78,12 +78,12 @@ test "a save that can't be written is left alone, and the next one is still trie
 
 test "a game that has been overtaken keeps the other's days, and still adds a better week" {
   var first = new_file(), second = new_file()
-  _ = first.store(after_days(0))
+  _ = first.store(after_days(0), begins_week: true)
   _ = second.load()
   _ = first.store(after_days(3))
-  expect second.store(after_days(1)) == after_days(3)
+  expect second.store(after_days(1)) == Merged { logbook: after_days(3), is_overtaken: true }
   expect on_disk() == after_days(3)
-  expect second.store(Logbook { best: best_of(45) })
+  expect second.store(Logbook { best: best_of(45) }).logbook
     == Logbook { ..after_days(3), best: best_of(45) }
   _ = first.store(after_days(4))
   expect on_disk() == Logbook { ..after_days(4), best: best_of(45) }
@@ -117,15 +117,18 @@ fn open_game() -> OpenGame {
   OpenGame { file, logbook }
 }
 
-fn OpenGame.save(edit self, fault: Fault?) {
+fn OpenGame.save(edit self, fault: Fault?, begins_week: Bool = false) {
   var app = App.new(1, @logbook)
-  with_fault(fault, () => app.note_save(@file.store(@logbook)) catch e { app.note_failure(e) })
-  @is_warned = app.save_trouble is not none
+  with_fault(fault, () => {
+    app.note_save(@file.store(@logbook, begins_week)) catch e { app.note_failure(e) }
+  })
+
+  @is_warned = app.save_warning is not none
 }
 
 fn OpenGame.begin_week(edit self, route: RouteNumber, fault: Fault? = none) {
   @logbook.week = Week.new(route)
-  @save(fault)
+  @save(fault, begins_week: true)
 }
 
 fn OpenGame.end_day(edit self, has_swim: Bool = false, fault: Fault? = none) {
@@ -217,7 +220,7 @@ test "a week that's finished just as another game saves a day of it stays finish
       var file = copy games[seat].file
       days = if seat == 0 { 5 } else { 2 }
       saved = file.store(after_days(days)) catch _ { return }
-      if days == 5 and saved.week is none { Log.line("5") }
+      if days == 5 and saved.logbook.week is none { Log.line("5") }
     })
   })
 
@@ -242,7 +245,7 @@ fn last_logged() -> Int { Log.lines.filter_map(line => line.to_int()).last() els
 
 test "crashes, a failing disk and a power cut lose neither the best nor a day that was saved" {
   var first = new_file()
-  _ = first.store(after_days(0))
+  _ = first.store(after_days(0), begins_week: true)
   simulate(() => sim.with_crashes(() => {
     var file = new_file()
     logbook = file.load() catch _ { return }
@@ -253,7 +256,7 @@ test "crashes, a failing disk and a power cut lose neither the best nor a day th
         continue
       }
 
-      expect saved == after_days(days)
+      expect saved == Merged { logbook: after_days(days), is_overtaken: false }
       Log.line("{days}")
     }
   }))

@@ -98,7 +98,7 @@ fn describe_best(best: FinishedWeek) -> Text {
 }
 
 fn save_warning(app: App) {
-  if app.save_trouble is some(trouble) { ui.text(trouble.message, style: warning_style) }
+  if app.save_warning is some(warning) { ui.text(warning.message(), style: warning_style) }
 }
 
 fn title_page(app: App) {
