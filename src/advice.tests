@@ -1,12 +1,12 @@
 import ./boat { Pace }
-import ./pilot { Pilot }
+import ./helpers/pilot { Pilot }
 import ./space
 
 // Plays a whole route, and shows the game to `watch` before each tick.
 fn play(pace: Pace, take pilot: Pilot, watch: fn(Game)) -> Game {
   var game = Game.new(1, pace)
   while not game.is_over() {
-    if pilot.command(game) is some(command) { _ = game.obey(command) }
+    pilot.act(edit game)
     watch(game)
     _ = game.tick()
   }

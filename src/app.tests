@@ -1,4 +1,4 @@
-import ./pilot { Pilot }
+import ./helpers/pilot { Pilot }
 
 test "casting off keeps the route that was chosen" (number: RouteNumber, pace: Pace) {
   var app = App.new(number)
@@ -33,8 +33,7 @@ test "whatever is pressed, news is shown only while it's true" (
   app.cast_off(pace)
   for (delay, keys) in bursts {
     for _ in 0..delay {
-      if pilot.command(app.game) is some(command) { app.obey(command) }
-      app.tick()
+      pilot.play_app_tick(edit app)
       app.check_news()
     }
 

@@ -1,5 +1,5 @@
 import ./mail { Letter }
-import ./pilot { Pilot }
+import ./helpers/pilot { Pilot }
 
 fn Game.wait(edit self, ticks: Int) -> List<News> {
   var all_news = List<News>()

@@ -6,7 +6,7 @@ import ./carrier { Carrier, Heading, landing_from }
 import ./day { Day }
 import ./game { Command, Game }
 import ./mail { HouseId, Letter }
-import ./pilot { Pilot }
+import ./helpers/pilot { Pilot }
 import ./route { Ground, RouteNumber, beach_row, lane_row }
 import ./space { Cell }
 
@@ -259,7 +259,7 @@ test "someone who misses the boat while facing a house is told how to get back a
   house: HouseId = each(0, 1, 4, 5, 8, 9)
   var app = App.new(1), pilot = Pilot {}
   app.cast_off(each(Pace.all))
-  while not app.game.mail.is_delivered(house) { app.tick_with(edit pilot) }
+  while not app.game.mail.is_delivered(house) { pilot.play_app_tick(edit app) }
   while not app.line().starts_with("Missed") { app.tick() }
   app.follow_until(now => now.game.carrier.is_aboard())
   expect app.game.times_fished_out == 1
@@ -420,11 +420,6 @@ fn check_deliveries(take app: App) {
   }
 }
 
-fn App.tick_with(edit self, edit pilot: Pilot) {
-  if pilot.command(@game) is some(command) { @obey(command) }
-  @tick()
-}
-
 // Each key comes after a delay, which is counted in ticks ashore.
 type Strays = List<(u8, Command)> where it.size <= 16
 
@@ -432,7 +427,7 @@ fn check_hints_after_strays(take app: App, take pilot: Pilot, strays: Strays) {
   for (delay, stray) in strays {
     var ticks_ashore = 0
     while ticks_ashore <= delay and not app.game.is_over() {
-      app.tick_with(edit pilot)
+      pilot.play_app_tick(edit app)
       if not app.game.carrier.is_aboard() { ticks_ashore += 1 }
     }
 
@@ -454,7 +449,7 @@ test "on any route, and after any stray keys, following the hints never leaves m
   set_time_limit(120s)
   var app = App.new(number), pilot = Pilot {}
   app.cast_off(pace)
-  while app.game.mail.delivered() < houses_served { app.tick_with(edit pilot) }
+  while app.game.mail.delivered() < houses_served { pilot.play_app_tick(edit app) }
   check_hints_after_strays(app, pilot, strays)
 }
 
@@ -470,12 +465,12 @@ test "nor do they later in a week, with bundles aboard and in the wrong boxes" (
   app.begin_week()
   while app.game.day != day {
     var careless = Pilot { mix_ups, leaves_strays_for_later: true }
-    while app.screen is :playing { app.tick_with(edit careless) }
+    while app.screen is :playing { careless.play_app_tick(edit app) }
     app.continue_week()
   }
 
   var pilot = Pilot { leaves_strays_for_later: true }
   column = app.game.route.houses[houses_passed].box.column - 20
-  while app.game.boat().bow.cell().column < column { app.tick_with(edit pilot) }
+  while app.game.boat().bow.cell().column < column { pilot.play_app_tick(edit app) }
   check_hints_after_strays(app, pilot, strays)
 }

@@ -4,7 +4,7 @@ import extra/tui
 import server/scenarios { HostProcess, read_file, start_command, write_file }
 import ./game { Command, Game }
 import ./main
-import ./pilot { Pilot }
+import ./helpers/pilot { Pilot }
 import ./week { Logbook, Week }
 
 fn on_a_machine(settings: [Str] = ["HOME=/home/ada"], story: fn()) {

@@ -2,7 +2,7 @@ import ./carrier { Heading }
 import ./day { Day }
 import ./game { Game }
 import ./mail { HouseId }
-import ./pilot { Pilot }
+import ./helpers/pilot { Pilot }
 
 // A Session runs the view with no terminal.
 data Player { app: App, session: ui.Session }
@@ -199,8 +199,7 @@ test "the three counts are each shown in their own place, during a run and after
   var player = after_pressing("2 "), pilot = Pilot { stays_ashore }
   while player.app.game.mail.delivered() < delivered or not player.app.game.carrier.is_aboard() {
     expect player.app.screen is :playing
-    if pilot.command(player.app.game) is some(command) { player.app.obey(command) }
-    player.app.tick()
+    pilot.play_app_tick(edit player.app)
   }
 
   expect player.screen()
@@ -270,8 +269,7 @@ test "every part of a run can be drawn, in a window of any size" {
   var player = after_pressing("3"), pilot = Pilot { hesitation: each(0, 40) }
   player.session.resize(each((80, 24), (133, 47)))
   while player.app.screen is :playing {
-    if pilot.command(player.app.game) is some(command) { player.app.obey(command) }
-    player.app.tick()
+    pilot.play_app_tick(edit player.app)
     if player.app.game.ticks % 16 == 0 { expect player.screen().contains("Delivered") }
   }
 
@@ -281,8 +279,7 @@ test "every part of a run can be drawn, in a window of any size" {
 // Plays without drawing until `is_done`, or the report. With no pilot, nothing is pressed.
 fn Player.play_until(edit self, take pilot: Pilot?, is_done: fn(Game) -> Bool) {
   while @app.screen is :playing and not is_done(@app.game) {
-    if edit pilot is some(each) and each.command(@app.game) is some(command) { @app.obey(command) }
-    @app.tick()
+    if edit pilot is some(each) { each.play_app_tick(edit @app) } else { @app.tick() }
   }
 }
 

@@ -1,6 +1,6 @@
 import ./game { Command }
 import ./mail { HouseId, Letter, bundle_size }
-import ./pilot { Pilot }
+import ./helpers/pilot { Pilot }
 
 // Route 1's first two houses.
 const lindgren = 0
@@ -15,11 +15,7 @@ fn Logbook.morning(self) -> Game { @unfinished().morning() }
 // Plays the rest of a day. With no pilot, nothing is pressed.
 fn Logbook.finish_day(edit self, take game: Game, take pilot: Pilot?) -> Game {
   while not game.is_over() {
-    if edit pilot is some(player) and player.command(game) is some(command) {
-      _ = game.obey(command)
-    }
-
-    _ = game.tick()
+    if edit pilot is some(player) { player.play_tick(edit game) } else { _ = game.tick() }
   }
 
   @end_day(@unfinished(), game)

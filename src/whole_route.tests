@@ -3,7 +3,7 @@ import ./advice
 import ./boat { Pace }
 import ./day { Day }
 import ./game { Command, Game }
-import ./pilot { Pilot }
+import ./helpers/pilot { Pilot }
 import ./route { RouteNumber, last_drawn_route }
 
 // Returns the letters delivered, the letters collected and the times fished out.
@@ -14,11 +14,7 @@ fn tally(
   day: Day = :monday,
 ) -> (Int, Int, Int) {
   var game = Game.new(number, pace, day)
-  while not game.is_over() {
-    if pilot.command(game) is some(command) { _ = game.obey(command) }
-    _ = game.tick()
-  }
-
+  while not game.is_over() { pilot.play_tick(edit game) }
   (game.mail.delivered(), game.mail.collected(), game.times_fished_out)
 }
 
@@ -66,8 +62,8 @@ test "whatever is pressed, the route ends, feet stay on the ground and the tally
     if strays.get(used) is some((delay, stray)) and idle >= delay {
       (used, idle) = (used + 1, 0)
       _ = game.obey(stray)
-    } else if pilot.command(game) is some(command) {
-      _ = game.obey(command)
+    } else {
+      pilot.act(edit game)
     }
 
     if game.tick() is some(:moved(:splashed)) { splashes += 1 }

@@ -1,9 +1,10 @@
 // A player for the tests, who goes by what's in sight and gives the commands that a person could.
-import ./carrier { Heading, landing_from }
-import ./game { Command, Game }
-import ./mail { HouseId }
-import ./route { lane_row, pier_end_row }
-import ./space { Cell }
+import ../app { App }
+import ../carrier { Heading, landing_from }
+import ../game { Command, Game }
+import ../mail { HouseId }
+import ../route { lane_row, pier_end_row }
+import ../space { Cell }
 
 pub data Pilot {
   // Whether to cross a headland on foot, or to go back to the boat from each pier.
@@ -105,7 +106,18 @@ pub fn Pilot.command(edit self, game: Game) -> Command? {
   }
 }
 
-pub fn Pilot.play_tick(edit self, edit game: Game) {
+// Gives the game this tick's command, for a test that has something to do before the tick.
+pub fn Pilot.act(edit self, edit game: Game) {
   if @command(game) is some(command) { _ = game.obey(command) }
+}
+
+pub fn Pilot.play_tick(edit self, edit game: Game) {
+  @act(edit game)
   _ = game.tick()
+}
+
+// The same through an App, so that there's news, and the run ends with its report.
+pub fn Pilot.play_app_tick(edit self, edit app: App) {
+  if @command(app.game) is some(command) { app.obey(command) }
+  app.tick()
 }
