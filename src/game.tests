@@ -1,5 +1,6 @@
-import ./mail { Letter }
+import ./helpers/keyboard { pick_for }
 import ./helpers/pilot { Pilot }
+import ./mail { Letter }
 
 fn Game.wait(edit self, ticks: Int) -> List<News> {
   var all_news = List<News>()
@@ -10,9 +11,7 @@ fn Game.wait(edit self, ticks: Int) -> List<News> {
   all_news
 }
 
-fn Game.pick_parcel(edit self, house: HouseId) -> News? {
-  @obey(:pick(@route.rack.find(house) else panic("every house has a pigeonhole")))
-}
+fn Game.pick_parcel(edit self, house: HouseId) -> News? { @obey(pick_for(self, house)) }
 
 // Packs these parcels, jumps to the first pier and runs up to its box.
 fn at_first_box(parcels: [HouseId]) -> Game {

@@ -4,9 +4,11 @@ import ./app { App }
 import ./boat { Pace }
 import ./carrier { Carrier, Heading, landing_from }
 import ./day { Day }
-import ./game { Command, Game }
-import ./mail { HouseId, Letter }
+import ./game { Game }
+import ./helpers/keyboard { pick_by_digit }
 import ./helpers/pilot { Pilot }
+import ./helpers/strays { FewStrays }
+import ./mail { HouseId, Letter }
 import ./route { Ground, RouteNumber, beach_row, lane_row }
 import ./space { Cell }
 
@@ -17,7 +19,7 @@ const wrigley = 4
 
 fn App.cell(self) -> Cell { @game.carrier.at.cell() }
 
-fn App.press(edit self, key: Int) { @obey(:pick((key + 9) % 10)) }
+fn App.press(edit self, key: Int) { @obey(pick_by_digit(key)) }
 
 // Presses Enter, and lets the swap finish.
 fn App.enter(edit self) {
@@ -421,9 +423,7 @@ fn check_deliveries(take app: App) {
 }
 
 // Each key comes after a delay, which is counted in ticks ashore.
-type Strays = List<(u8, Command)> where it.size <= 16
-
-fn check_hints_after_strays(take app: App, take pilot: Pilot, strays: Strays) {
+fn check_hints_after_strays(take app: App, take pilot: Pilot, strays: FewStrays) {
   for (delay, stray) in strays {
     var ticks_ashore = 0
     while ticks_ashore <= delay and not app.game.is_over() {
@@ -444,7 +444,7 @@ test "on any route, and after any stray keys, following the hints never leaves m
   number: RouteNumber,
   pace: Pace,
   houses_served: HouseId,
-  strays: Strays,
+  strays: FewStrays,
 ) {
   set_time_limit(120s)
   var app = App.new(number), pilot = Pilot {}
@@ -458,7 +458,7 @@ test "nor do they later in a week, with bundles aboard and in the wrong boxes" (
   day: Day,
   mix_ups: List<(HouseId, HouseId)>,
   houses_passed: HouseId,
-  strays: Strays,
+  strays: FewStrays,
 ) {
   set_time_limit(120s)
   var app = App.new(number)

@@ -2,9 +2,10 @@
 import tasks
 import extra/tui
 import server/scenarios { HostProcess, read_file, start_command, write_file }
-import ./game { Command, Game }
-import ./main
+import ./game { Game }
+import ./helpers/keyboard { key_for }
 import ./helpers/pilot { Pilot }
+import ./main
 import ./week { Logbook, Week }
 
 fn on_a_machine(settings: [Str] = ["HOME=/home/ada"], story: fn()) {
@@ -24,35 +25,28 @@ fn screen_of(process: HostProcess) -> Text {
   screen.frame(0).text()
 }
 
-// Returns the screen as soon as it shows this text.
-fn wait_for(process: HostProcess, text: Str) -> Text {
-  var screen = tui.Pane.new(80, 24, 0), seen = 0, waited = 0ms
+// Takes `step` again and again, until the screen shows `text`, and returns that screen.
+fn repeat_until(process: HostProcess, text: Str, max_steps: Int, step: fn()) -> Text {
+  var screen = tui.Pane.new(80, 24, 0), seen = 0, steps = 0
   while not screen.frame(0).text().contains(text) {
-    expect waited < 1s
-    _ = tasks.sleep(1ms)
+    expect steps < max_steps
+    step()
     output = process.terminal_output()
     _ = screen.push(output.bytes[seen..])
-    (seen, waited) = (output.size, waited + 1ms)
+    (seen, steps) = (output.size, steps + 1)
   }
 
   screen.frame(0).text()
 }
 
+// Returns the screen as soon as it shows this text, which it has a second to do.
+fn wait_for(process: HostProcess, text: Str) -> Text {
+  repeat_until(process, text, max_steps: 1000, () => { _ = tasks.sleep(1ms) })
+}
+
 fn press(process: HostProcess, keys: Str, until: Str) -> Text {
   process.type_text(keys)
   wait_for(process, until)
-}
-
-fn key_for(command: Command) -> Text {
-  match command {
-    :pick(pigeonhole) => "{(pigeonhole + 1) % 10}"
-    :steer(:north) => "\x1b[A"
-    :steer(:south) => "\x1b[B"
-    :steer(:east) => "\x1b[C"
-    :steer(:west) => "\x1b[D"
-    :jump => " "
-    :swap => "\r"
-  }
 }
 
 // Types the pilot's keys. `game` is the pilot's copy of the day that the process has just begun.
@@ -235,17 +229,10 @@ test "a game that was already open doesn't replace another's week unasked" with 
 
 // Keeps pressing f, and returns the day's report once it offers Enter.
 fn ride_to_report(process: HostProcess) -> Text {
-  var screen = tui.Pane.new(80, 24, 0), seen = 0, waited = 0s
-  while not screen.frame(0).text().contains("enter ") {
-    expect waited < 60s
+  repeat_until(process, "enter ", max_steps: 120, () => {
     process.type_text("f")
     _ = tasks.sleep(500ms)
-    output = process.terminal_output()
-    _ = screen.push(output.bytes[seen..])
-    (seen, waited) = (output.size, waited + 500ms)
-  }
-
-  screen.frame(0).text()
+  })
 }
 
 // Goes on from each day's report, and returns the last of them.

@@ -1,8 +1,9 @@
 import ./carrier { Heading }
 import ./day { Day }
 import ./game { Game }
-import ./mail { HouseId }
+import ./helpers/keyboard { key_for, pick_for }
 import ./helpers/pilot { Pilot }
+import ./mail { HouseId }
 
 // A Session runs the view with no terminal.
 data Player { app: App, session: ui.Session }
@@ -43,8 +44,7 @@ test "the title waits for a pace to be chosen" {
 
 test "the keys make a delivery" {
   var player = after_pressing("2")
-  pigeonhole = player.app.game.route.rack.find(0) else panic("the first house has a pigeonhole")
-  player.press("{(pigeonhole + 1) % 10}")
+  player.pack([0])
   name = copy player.app.game.route.houses[0].name
   expect player.screen().contains("Next: {name}") and player.screen().contains("Satchel: [{name}]")
   player.wait(228)
@@ -426,10 +426,7 @@ test "w asks before it replaces an unfinished week, and only y agrees" {
 }
 
 fn Player.pack(edit self, houses: [HouseId]) {
-  for house in houses {
-    pigeonhole = @app.game.route.rack.find(house) else panic("every house has a pigeonhole")
-    @press("{(pigeonhole + 1) % 10}")
-  }
+  for house in houses { @press(key_for(pick_for(@app.game, house))) }
 }
 
 fn Player.stay_aboard_for(edit self, days: Int) {

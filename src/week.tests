@@ -1,6 +1,7 @@
-import ./game { Command }
-import ./mail { HouseId, Letter, bundle_size }
+import ./helpers/keyboard { pick_for }
 import ./helpers/pilot { Pilot }
+import ./helpers/strays { FewStrays, StrayKeys }
+import ./mail { HouseId, Letter, bundle_size }
 
 // Route 1's first two houses.
 const lindgren = 0
@@ -82,10 +83,7 @@ test "a parcel left in a later house's box takes two days to put right" {
 
 test "a carrier who was left behind begins at the bow, with the satchel put away" {
   var logbook = new_week(), game = logbook.morning(), pilot = Pilot {}
-  for house in [lindgren, holt] {
-    _ = game.obey(:pick(game.route.rack.find(house) else panic("every house has a pigeonhole")))
-  }
-
+  for house in [lindgren, holt] { _ = game.obey(pick_for(game, house)) }
   while game.mail.delivered() == 0 { pilot.play_tick(edit game) }
   monday = logbook.finish_day(game, none)
   expect monday.counts() == "1/10 0/7" and monday.times_fished_out == 0
@@ -129,9 +127,8 @@ test "weeks rank by delivered, on time, collected and swims, and a tie keeps the
   expect logbook.best?.route == some(best_route)
 }
 
-// Each stray key comes after a delay, in ticks ashore. Nothing is pressed after `patience` ticks.
-type Strays = List<(u8, Command)> where it.size <= 16
-data Workday { strays: Strays, mix_ups: List<(HouseId, HouseId)>, patience: u16? }
+// The strays' delays are in ticks ashore. The pilot presses nothing after `patience` ticks.
+data Workday { strays: FewStrays, mix_ups: List<(HouseId, HouseId)>, patience: u16? }
 
 test "whatever is pressed all week, each letter is counted once or is still in the game" (
   route: RouteNumber,
@@ -143,20 +140,14 @@ test "whatever is pressed all week, each letter is counted once or is still in t
     workday = days[Int(day)]
     var game = logbook.morning()
     var pilot = Pilot { mix_ups: workday.mix_ups, leaves_strays_for_later: true }
-    var used = 0
-    var idle = 0
+    var keys = StrayKeys.new(workday.strays)
     for house in 0..10 { uncounted.add(:parcel(house, day)) }
     for house in game.route.senders { uncounted.add(:outgoing(house, day)) }
     letters = game.mail.aboard + game.mail.posted.map(each => each.letter)
     expect Set.of(letters) == uncounted and letters.size == uncounted.size
 
     while not game.is_over() {
-      if not game.carrier.is_aboard() { idle += 1 }
-      if workday.strays.get(used) is some((delay, stray)) and idle >= delay {
-        (used, idle) = (used + 1, 0)
-        _ = game.obey(stray)
-      }
-
+      if keys.tick(counts: not game.carrier.is_aboard()) is some(stray) { _ = game.obey(stray) }
       if workday.patience is some(ticks) and game.ticks > ticks {
         _ = game.tick()
       } else {

@@ -2,8 +2,9 @@
 import ./advice
 import ./boat { Pace }
 import ./day { Day }
-import ./game { Command, Game }
+import ./game { Game }
 import ./helpers/pilot { Pilot }
+import ./helpers/strays { Stray, StrayKeys }
 import ./route { RouteNumber, last_drawn_route }
 
 // Returns the letters delivered, the letters collected and the times fished out.
@@ -54,13 +55,12 @@ test "whatever is pressed, the route ends, feet stay on the ground and the tally
   number: RouteNumber,
   pace: Pace,
   day: Day,
-  strays: List<(u8, Command)>,
+  strays: List<Stray>,
 ) {
-  var game = Game.new(number, pace, day), pilot = Pilot {}, splashes = 0, used = 0, idle = 0
+  var game = Game.new(number, pace, day), pilot = Pilot {}, splashes = 0
+  var keys = StrayKeys.new(strays)
   while not game.is_over() {
-    if not game.carrier.is_aboard() { idle += 1 }
-    if strays.get(used) is some((delay, stray)) and idle >= delay {
-      (used, idle) = (used + 1, 0)
+    if keys.tick(counts: not game.carrier.is_aboard()) is some(stray) {
       _ = game.obey(stray)
     } else {
       pilot.act(edit game)
@@ -99,16 +99,12 @@ test "wherever a skip is asked for, it's the same as waiting" (
   pace: Pace,
   day: Day,
   stays_ashore: Bool,
-  strays: List<(u8, Command)>,
+  strays: List<Stray>,
 ) {
-  var game = Game.new(number, pace, day), pilot = Pilot { stays_ashore }, used = 0, idle = 0
+  var game = Game.new(number, pace, day), pilot = Pilot { stays_ashore }
+  var keys = StrayKeys.new(strays)
   while not game.is_over() {
-    idle += 1
-    if strays.get(used) is some((delay, stray)) and idle >= delay {
-      (used, idle) = (used + 1, 0)
-      _ = game.obey(stray)
-    }
-
+    if keys.tick() is some(stray) { _ = game.obey(stray) }
     if game.ticks % 7 == 0 {
       var skipped = copy game
       expect skipped.skip() == (skipped != game) and skipped == after_waiting(game)

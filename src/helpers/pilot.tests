@@ -5,6 +5,7 @@ import ../game { Command, Game }
 import ../mail { HouseId }
 import ../route { lane_row, pier_end_row }
 import ../space { Cell }
+import ./keyboard { pick_for }
 
 pub data Pilot {
   // Whether to cross a headland on foot, or to go back to the boat from each pier.
@@ -54,7 +55,7 @@ fn Pilot.on_deck(self, game: Game) -> Command? {
   if HouseId.of(next + game.mail.carried().size) is some(house)
       and game.route.houses[house].stop == game.route.houses[next].stop
       and (@stays_ashore or house == next) {
-    return :pick(try game.route.rack.find(@parcel_for(house)))
+    return pick_for(game, @parcel_for(house))
   }
 
   pier = try game.route.piers.first_where(each => each.house == next)
