@@ -1,5 +1,6 @@
 import ./boat { Pace }
 import ./helpers/pilot { Pilot }
+import ./helpers/route_1 { kowalski }
 import ./space
 
 // Plays a whole route, and shows the game to `watch` before each tick.
@@ -103,7 +104,7 @@ test "the verdict tells a perfect run from a late one and from an abandoned one"
 test "someone who boards early at the prow is told of the next house straight away" {
   _ = play(each(Pace.all), Pilot {}, game => {
     if game.carrier.is_aboard() {
-      expect houses_due(game).is_empty() == game.mail.is_delivered(9)
+      expect houses_due(game).is_empty() == game.mail.is_delivered(kowalski)
     }
   })
 }

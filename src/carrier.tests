@@ -1,3 +1,4 @@
+import ./helpers/route_1 { baxter, ito }
 import ./mail { HouseId }
 
 // Route 1's first pier is dry and has no dog. It covers columns 57 to 63.
@@ -97,28 +98,28 @@ test "the opposite direction stops a run, and asking again starts it" {
 }
 
 test "a turn that's asked for early is taken at the next path" {
-  lighthouse = shore.houses[3].box
+  lighthouse = shore.houses[ito].box
   var trial = on_foot(lighthouse.column - 8, 4, :east)
   trial.carrier.steer(:south)
   expect trial.wait(24).is_empty() and trial.place() == (lighthouse.column - 1, 7)
 }
 
 test "a turn that's asked for on the way back from the lighthouse waits for the lane" {
-  lighthouse = shore.houses[3].box
+  lighthouse = shore.houses[ito].box
   var trial = on_foot(lighthouse.column - 1, 7, :north)
   trial.carrier.steer(:east)
   expect trial.wait(21).is_empty() and trial.place() == (lighthouse.column + 4, 4)
 }
 
 test "a turn that's asked for on the way up a pier is taken at the lane" {
-  baxter = shore.houses[2].box
-  var trial = on_foot(baxter.column, 7, :north)
+  box = shore.houses[baxter].box
+  var trial = on_foot(box.column, 7, :north)
   trial.carrier.steer(:east)
-  expect trial.wait(21).is_empty() and trial.place() == (baxter.column + 5, 4)
+  expect trial.wait(21).is_empty() and trial.place() == (box.column + 5, 4)
 }
 
 test "a turn that's asked for on the way down to the lighthouse is forgotten there" {
-  lighthouse = shore.houses[3].box
+  lighthouse = shore.houses[ito].box
   var trial = on_foot(lighthouse.column - 1, 7, :south)
   trial.carrier.steer(:east)
   expect trial.wait(60).is_empty() and trial.place() == (lighthouse.column - 1, 16)
@@ -195,8 +196,8 @@ test "a jump from the bow never comes down in the brush of a headland" {
   }
 }
 
-// The third house's pier is wet, and reaches three columns to each side of this one.
-const wet_column = shore.houses[2].box.column
+// Baxter's pier is wet, and reaches three columns to each side of this one.
+const wet_column = shore.houses[baxter].box.column
 
 test "a landing on wet planks skids two more columns with the boat's speed" {
   var trial = at_bow(wet_column - 3)

@@ -1,5 +1,6 @@
 import ./helpers/keyboard { pick_for }
 import ./helpers/pilot { Pilot }
+import ./helpers/route_1 { baxter, holt, ito, lindgren, wrigley }
 import ./mail { Letter }
 
 fn Game.wait(edit self, ticks: Int) -> List<News> {
@@ -30,16 +31,16 @@ fn Game.run_down_and_leap(edit self) -> List<News> {
 }
 
 test "a parcel is run up the pier, and the outgoing letter is brought back" {
-  var game = at_first_box([0])
-  expect game.mail.has_outgoing(0)
-  expect game.obey(:swap) == some(News.delivered(0)) and game.mail.collected() == 0
+  var game = at_first_box([lindgren])
+  expect game.mail.has_outgoing(lindgren)
+  expect game.obey(:swap) == some(News.delivered(lindgren)) and game.mail.collected() == 0
   expect game.run_down_and_leap() == [News.moved(:boarded)]
   expect (game.mail.delivered(), game.mail.collected(), game.times_fished_out) == (1, 1, 0)
 }
 
 test "someone else's parcel earns nothing" {
-  var game = at_first_box([1, 0])
-  expect game.obey(:swap) == some(News.misdelivered(0)) and game.mail.delivered() == 0
+  var game = at_first_box([holt, lindgren])
+  expect game.obey(:swap) == some(News.misdelivered(lindgren)) and game.mail.delivered() == 0
 }
 
 test "a swap with an empty hand says that nothing was delivered" {
@@ -48,29 +49,29 @@ test "a swap with an empty hand says that nothing was delivered" {
 }
 
 test "ashore, a key takes a packed parcel in hand, but can't fetch one from the boat" {
-  var game = at_first_box([1, 0])
-  _ = game.pick_parcel(0)
-  _ = game.pick_parcel(2)
-  expect game.mail.carried() == [0, 1]
+  var game = at_first_box([holt, lindgren])
+  _ = game.pick_parcel(lindgren)
+  _ = game.pick_parcel(baxter)
+  expect game.mail.carried() == [lindgren, holt]
 }
 
 test "a fourth parcel doesn't fit" {
   var game = Game.new(1, :weekday)
-  expect [0, 1, 2, 3].map(house => game.pick_parcel(house))
+  expect [lindgren, holt, baxter, ito].map(house => game.pick_parcel(house))
     == [none, none, none, some(News.satchel_full)]
 }
 
 test "dawdling ends in a swim, and the satchel comes back too" {
-  var game = at_first_box([0, 1])
+  var game = at_first_box([lindgren, holt])
   _ = game.obey(:swap)
   _ = game.wait(40)
   expect game.run_down_and_leap() == [News.moved(:splashed)]
   expect game.wait(50) == [News.moved(:fished_out)] and game.times_fished_out == 1
-  expect game.mail.aboard.has(Letter.parcel(1, :monday)) and game.mail.collected() == 1
+  expect game.mail.aboard.has(Letter.parcel(holt, :monday)) and game.mail.collected() == 1
 }
 
 test "a carrier who stays ashore is left behind with the outgoing mail" {
-  var game = at_first_box([0])
+  var game = at_first_box([lindgren])
   _ = game.obey(:swap)
   while not game.is_over() { _ = game.tick() }
   expect (game.mail.delivered(), game.mail.collected(), game.times_fished_out) == (1, 0, 0)
@@ -83,7 +84,7 @@ test "the route ends when the bow reaches the post office" {
 }
 
 test "the route's end doesn't wait for a carrier who is running or swapping" {
-  var game = at_first_box([0])
+  var game = at_first_box([lindgren])
   finish = game.route.course.distance_to(game.route.finish_column)
   while game.distance() + 25 < finish { _ = game.tick() }
   _ = game.obey(each(Command.swap, :steer(:south)))
@@ -116,7 +117,7 @@ fn nearing_a_dog() -> Game {
 test "a sleeping dog trips the carrier once, and then keeps out of the way" {
   var game = nearing_a_dog()
   expect game.wait(28) == [News.tripped] and game.box_in_reach() is none
-  expect game.wait(20).is_empty() and game.box_in_reach() == some(1)
+  expect game.wait(20).is_empty() and game.box_in_reach() == some(holt)
   _ = game.obey(:steer(:south))
   expect game.wait(40).is_empty() and game.carrier.at.cell().row == 11
 }
@@ -133,7 +134,7 @@ test "a leap clears a dog and leaves it asleep" {
   var game = nearing_a_dog()
   _ = game.obey(:jump)
   expect game.wait(24) == [News.moved(:landed)]
-  expect game.woken_dogs.is_empty() and game.box_in_reach() == some(1)
+  expect game.woken_dogs.is_empty() and game.box_in_reach() == some(holt)
 }
 
 test "a skip ends 15 columns before the first pier, and another goes no further" {
@@ -168,7 +169,7 @@ test "a short skip leaves the carrier part of the way to the bow" {
 
 test "a skip goes by a pier that was served on foot ahead of the boat" {
   var game = Game.new(1, :sunday), pilot = Pilot {}
-  while not game.mail.is_delivered(4) { pilot.play_tick(edit game) }
+  while not game.mail.is_delivered(wrigley) { pilot.play_tick(edit game) }
 
   // The carrier leaps in without waiting for the boat, which is still rounding the headland.
   _ = game.run_down_and_leap()

@@ -7,15 +7,11 @@ import ./day { Day }
 import ./game { Game }
 import ./helpers/keyboard { pick_by_digit }
 import ./helpers/pilot { Pilot }
+import ./helpers/route_1 { baxter, holt, ito, kowalski, lindgren, novak, okafor, wrigley }
 import ./helpers/strays { FewStrays }
 import ./mail { HouseId, Letter }
 import ./route { Ground, RouteNumber, beach_row, lane_row }
 import ./space { Cell }
-
-// Their keys are 2, 0 and 4. Ito has the lighthouse.
-const baxter = 2
-const ito = 3
-const wrigley = 4
 
 fn App.cell(self) -> Cell { @game.carrier.at.cell() }
 
@@ -89,7 +85,7 @@ fn App.contents(self, box: HouseId) -> List<Letter> {
   @game.mail.posted.filter(each => each.box == box).map(each => each.letter)
 }
 
-// Packs with these keys, and lands on Baxter's pier.
+// Packs with these keys, and lands on Baxter's pier. Baxter's key is 2, Ito's 0 and Wrigley's 4.
 fn on_baxters_pier(keys: [Int]) -> App {
   var app = App.new(1)
   app.cast_off(:weekday)
@@ -258,7 +254,7 @@ test "Enter takes a wrong parcel back as soon as the news says that it does" {
 
 test "someone who misses the boat while facing a house is told how to get back aboard" {
   // These houses have no lane to a later pier.
-  house: HouseId = each(0, 1, 4, 5, 8, 9)
+  house: HouseId = each(lindgren, holt, wrigley, okafor, novak, kowalski)
   var app = App.new(1), pilot = Pilot {}
   app.cast_off(each(Pace.all))
   while not app.game.mail.is_delivered(house) { pilot.play_app_tick(edit app) }

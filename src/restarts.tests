@@ -5,6 +5,7 @@ import server/scenarios { HostProcess, read_file, start_command, write_file }
 import ./game { Game }
 import ./helpers/keyboard { key_for }
 import ./helpers/pilot { Pilot }
+import ./helpers/route_1 { holt }
 import ./main
 import ./week { Logbook, Week }
 
@@ -70,7 +71,7 @@ test "quitting goes back to the morning, and a kill as the report appears keeps 
     first = start_game("--route 1")
     _ = press(first, "w", until: "Delivered")
     var game = Week.new(1).morning(), logbook = Logbook {}
-    type_along(first, edit game, Pilot { passes: [1] }, now => now.is_over())
+    type_along(first, edit game, Pilot { passes: [holt] }, now => now.is_over())
     _ = wait_for(first, "Route 1, Monday")
     _ = tasks.sleep(500ms)
     first.type_text("\r")  // This is too soon.

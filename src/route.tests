@@ -1,3 +1,5 @@
+import ./helpers/route_1 { baxter, lindgren }
+
 test "a route has ten houses with different names, and a pigeonhole for each" (
   number: RouteNumber,
   day: Day,
@@ -24,15 +26,15 @@ test "dogs lie on dry footing" (number: RouteNumber, day: Day) {
 
 test "a wet pier is slippery for its last two rows" {
   route = Route.new(1)
-  column = route.houses[2].box.column
+  column = route.houses[baxter].box.column
   expect [3, 4, 5, 9, 10, 11, 12].map(row => route.ground_at(Cell { column, row }))
     == [Ground.brush, :lane, :planks, :planks, :wet_planks, :wet_planks, :water]
 }
 
 test "a box is reached from the top of its pier" {
   route = Route.new(1)
-  expect route.box_in_reach(Cell { column: 57, row: 5 }) == some(0)
-  expect route.box_in_reach(Cell { column: 63, row: 4 }) == some(0)
+  expect route.box_in_reach(Cell { column: 57, row: 5 }) == some(lindgren)
+  expect route.box_in_reach(Cell { column: 63, row: 4 }) == some(lindgren)
   expect route.box_in_reach(Cell { column: 60, row: 6 }) is none
 }
 

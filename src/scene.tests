@@ -1,5 +1,6 @@
 import ./boat { Pace }
 import ./day { Day }
+import ./helpers/route_1 { lindgren }
 
 fn game_at(ticks: Int, pace: Pace = :weekday, day: Day = :monday) -> Game {
   var game = Game.new(1, pace, day)
@@ -16,7 +17,7 @@ fn picture(game: Game) -> Frame {
 test "the first pier comes into view with its name and its flag" {
   game = game_at(200)
   lines = picture(game).text().lines().map(line => "{line}")
-  expect lines[2].contains(game.route.houses[0].name) and lines[3].contains("[ ]►")
+  expect lines[2].contains(game.route.houses[lindgren].name) and lines[3].contains("[ ]►")
   expect lines[11].char_list()[39..46] == "═══════".char_list()
   expect lines[14].char_list()[32] == '@'
 }

@@ -3,6 +3,7 @@ import ./day { Day }
 import ./game { Game }
 import ./helpers/keyboard { key_for, pick_for }
 import ./helpers/pilot { Pilot }
+import ./helpers/route_1 { baxter, holt, ito, lindgren, wrigley }
 import ./mail { HouseId }
 
 // A Session runs the view with no terminal.
@@ -44,8 +45,8 @@ test "the title waits for a pace to be chosen" {
 
 test "the keys make a delivery" {
   var player = after_pressing("2")
-  player.pack([0])
-  name = copy player.app.game.route.houses[0].name
+  player.pack([lindgren])
+  name = copy player.app.game.route.houses[lindgren].name
   expect player.screen().contains("Next: {name}") and player.screen().contains("Satchel: [{name}]")
   player.wait(228)
   player.press(" ")
@@ -300,7 +301,7 @@ fn Player.finish_day(edit self, pilot: Pilot?) -> Text {
 
 test "a route's report names what's undelivered, in a wrong box and uncollected" {
   var player = after_pressing("2")
-  screen = player.finish_day(Pilot { passes: [1], mix_ups: [(0, 1)] })
+  screen = player.finish_day(Pilot { passes: [holt], mix_ups: [(lindgren, holt)] })
   expect screen.contains("Undelivered: Lindgren, Holt  ") and screen.contains("Uncollected: Holt  ")
   expect screen.contains("Holt's parcel is in Lindgren's box.  ")
 }
@@ -362,7 +363,7 @@ test "w plays five named days, each with its report, and the title then shows th
 test "each of a week's counts is shown in its own place" {
   // Monday has a swim, and Friday's lighthouses are missed.
   var player = after_pressing("w ")
-  for pilot in [Pilot { passes: [1] }, careful, careful, careful] {
+  for pilot in [Pilot { passes: [holt] }, careful, careful, careful] {
     _ = player.finish_day(pilot)
     player.press("\r")
   }
@@ -376,7 +377,7 @@ test "each of a week's counts is shown in its own place" {
 // Holt was passed on Monday.
 fn on_tuesday() -> Player {
   var player = after_pressing("w")
-  screen = player.finish_day(Pilot { passes: [1] })
+  screen = player.finish_day(Pilot { passes: [holt] })
   expect screen.contains("delivered    9 of 10") and screen.contains("collected   6 of 7")
   expect screen.contains("Undelivered: Holt  ") and screen.contains("Uncollected: Holt  ")
   player.press("\r")
@@ -439,7 +440,7 @@ fn Player.stay_aboard_for(edit self, days: Int) {
 test "a bundle shows its size in the rack and the satchel, and one swap earns both points" {
   var player = on_tuesday()
   expect player.screen().contains("Holt ×2") and not player.screen().contains("×1")
-  player.play_until(careful, game => game.box_in_reach() == some(1))
+  player.play_until(careful, game => game.box_in_reach() == some(holt))
   expect player.screen().contains("Satchel: [Holt ×2]") and player.screen().contains("Holt *")
   expect player.screen().contains("Delivered 1/11")
   player.press("\r")
@@ -448,7 +449,7 @@ test "a bundle shows its size in the rack and the satchel, and one swap earns bo
 
 test "a house with a parcel still astray isn't ticked off, and isn't called next again" {
   var player = after_pressing("w")
-  _ = player.finish_day(Pilot { passes: [0], mix_ups: [(1, 0)] })
+  _ = player.finish_day(Pilot { passes: [lindgren], mix_ups: [(holt, lindgren)] })
   player.press("\r")
   player.play_until(careful, game => game.mail.delivered() == 1)
   screen = player.screen()
@@ -522,7 +523,7 @@ test "the list of keys has f, and still fits" {
 test "f brings the first pier into view at once, and play goes on at the usual pace" {
   (pace, ticks_to_jump) = each(("1", 80), ("2", 60), ("3", 50))
   var player = after_pressing(pace)
-  player.pack([0])
+  player.pack([lindgren])
   player.press("f")
   expect player.bow() == 42 and player.screen().contains("Satchel: [Lindgren]")
   expect player.glyph_at(56) != '═' and player.glyph_at(57) == '═'
@@ -554,7 +555,7 @@ test "the walk to the bow goes on during a skip, and the news fades" {
 test "a skip keeps the order of the satchel, and rounds a headland" {
   var player = after_pressing("2")
   player.play_until_aboard_after(2)
-  player.pack([2, 3, 4])
+  player.pack([baxter, ito, wrigley])
   player.press("f")
   expect player.bow() == 160 and player.screen().contains("Satchel: [Baxter] Ito Wrigley")
   while player.bow() < 186 { player.wait(1) }

@@ -1,11 +1,8 @@
 import ./helpers/keyboard { pick_for }
 import ./helpers/pilot { Pilot }
+import ./helpers/route_1 { holt, lindgren }
 import ./helpers/strays { FewStrays, StrayKeys }
 import ./mail { HouseId, Letter, bundle_size }
-
-// Route 1's first two houses.
-const lindgren = 0
-const holt = 1
 
 fn new_week() -> Logbook { Logbook { week: Week.new(1) } }
 
