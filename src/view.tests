@@ -1,36 +1,9 @@
 import ./carrier { Heading }
 import ./day { Day }
-import ./game { Game }
-import ./helpers/keyboard { key_for, pick_for }
-import ./helpers/pilot { Pilot }
+import ./helpers/pilot { Pilot, careful }
+import ./helpers/player { Player, after_pressing, on_tuesday }
 import ./helpers/route_1 { baxter, holt, ito, lindgren, wrigley }
 import ./mail { HouseId }
-
-// A Session runs the view with no terminal.
-data Player { app: App, session: ui.Session }
-
-fn Player.screen(edit self) -> Text {
-  @session.render((edit provider) => with ui.View = edit provider { show(edit @app) }).text()
-}
-
-fn Player.press(edit self, keys: Str) {
-  @session.send_keys(keys)
-  _ = @screen()
-}
-
-fn Player.wait(edit self, ticks: Int) {
-  for _ in 0..ticks {
-    @session.advance(50ms)
-    _ = @screen()
-  }
-}
-
-fn after_pressing(keys: Str, route: RouteNumber = 1) -> Player {
-  var player = Player { app: App.new(route), session: ui.Session.new((80, 24)) }
-  _ = player.screen()
-  player.press(keys)
-  player
-}
 
 test "the title waits for a pace to be chosen" {
   var player = after_pressing("")
@@ -239,13 +212,6 @@ test "the satchel isn't called full once a parcel has been unpacked" {
   expect not player.screen().contains("The satchel is full")
 }
 
-// Returns the line under the lake, without the countdown, and the screen's last line.
-fn Player.lines(edit self) -> (Text, Text) {
-  screen = @screen()
-  rows = screen.lines()
-  (rows[19].trim().cut_text("  ").0, rows[23].trim())
-}
-
 test "once the carrier runs, news moves to the last row and stays there until it fades" {
   var player = after_pressing("23")
   player.wait(228)
@@ -277,28 +243,6 @@ test "every part of a run can be drawn, in a window of any size" {
   expect player.screen().contains("Letters delivered    {player.app.game.mail.delivered()} of 10")
 }
 
-// Plays without drawing until `is_done`, or the report. With no pilot, nothing is pressed.
-fn Player.play_until(edit self, take pilot: Pilot?, is_done: fn(Game) -> Bool) {
-  while @app.screen is :playing and not is_done(@app.game) {
-    if edit pilot is some(each) { each.play_app_tick(edit @app) } else { @app.tick() }
-  }
-}
-
-// The view learns that a report has been painted a millisecond later.
-fn Player.paint_report(edit self) {
-  _ = @screen()
-  @session.advance(1ms)
-  _ = @screen()
-}
-
-// Returns the report, once it has been up for a second.
-fn Player.finish_day(edit self, pilot: Pilot?) -> Text {
-  @play_until(pilot, _ => false)
-  @paint_report()
-  @session.advance(1s)
-  @screen()
-}
-
 test "a route's report names what's undelivered, in a wrong box and uncollected" {
   var player = after_pressing("2")
   screen = player.finish_day(Pilot { passes: [holt], mix_ups: [(lindgren, holt)] })
@@ -318,8 +262,6 @@ test "a letter that was left behind in the satchel is reported as uncollected" {
   screen = player.finish_day(none)
   expect screen.contains("Undelivered: Holt, ") and screen.contains("Uncollected: Lindgren, Holt, ")
 }
-
-const careful = Pilot { leaves_strays_for_later: true }
 
 // Plays on from an evening's report, and returns Friday's.
 fn Player.finish_week(edit self) -> Text {
@@ -374,16 +316,6 @@ test "each of a week's counts is shown in its own place" {
   expect player.screen().contains("48 delivered, 47 on time, 33 collected, 1 fished out, route 1")
 }
 
-// Holt was passed on Monday.
-fn on_tuesday() -> Player {
-  var player = after_pressing("w")
-  screen = player.finish_day(Pilot { passes: [holt] })
-  expect screen.contains("delivered    9 of 10") and screen.contains("collected   6 of 7")
-  expect screen.contains("Undelivered: Holt  ") and screen.contains("Uncollected: Holt  ")
-  player.press("\r")
-  player
-}
-
 test "a finished day can't be replayed" {
   var player = after_pressing("w")
   _ = player.finish_day(none)
@@ -424,17 +356,6 @@ test "w asks before it replaces an unfinished week, and only y agrees" {
   expect player.app.logbook == logbook and player.screen() == title_screen
   player.press("wy")
   expect player.app.logbook.week == Week.new(number) and player.screen().starts_with(" Monday ")
-}
-
-fn Player.pack(edit self, houses: [HouseId]) {
-  for house in houses { @press(key_for(pick_for(@app.game, house))) }
-}
-
-fn Player.stay_aboard_for(edit self, days: Int) {
-  for _ in 0..days {
-    _ = @finish_day(none)
-    @press("\r")
-  }
 }
 
 test "a bundle shows its size in the rack and the satchel, and one swap earns both points" {

@@ -21,6 +21,9 @@ pub data Pilot {
   leaves_strays_for_later: Bool = false,
 }
 
+// One who can put right the mistakes of earlier days.
+pub const careful = Pilot { leaves_strays_for_later: true }
+
 fn Pilot.parcel_for(self, box: HouseId) -> HouseId {
   @mix_ups.first_where(pair => pair.0 == box)?.1 else box
 }
