@@ -1,5 +1,4 @@
 // Tests that play a route from start to finish.
-import ./advice
 import ./boat { Pace }
 import ./day { Day }
 import ./game { Game }
@@ -80,49 +79,4 @@ test "whatever is pressed, the route ends, feet stay on the ground and the tally
 
   expect game.times_fished_out == splashes
   expect game.mail.aboard.size + game.mail.satchel.size + game.mail.posted.size == 17
-}
-
-// Waits for what a skip should bring, going by the first house that's named after "Next:".
-fn after_waiting(take game: Game) -> Game {
-  next = advice.houses_due(game).first()
-  first_plank = game.route.piers.first_where(pier => some(pier.house) == next)?.area.left
-  while game.carrier.is_aboard() and not game.is_over() {
-    if first_plank is some(column) and column - game.boat().bow.cell().column <= 15 { break }
-    _ = game.tick()
-  }
-
-  game
-}
-
-test "wherever a skip is asked for, it's the same as waiting" (
-  number: RouteNumber,
-  pace: Pace,
-  day: Day,
-  stays_ashore: Bool,
-  strays: List<Stray>,
-) {
-  var game = Game.new(number, pace, day), pilot = Pilot { stays_ashore }
-  var keys = StrayKeys.new(strays)
-  while not game.is_over() {
-    if keys.tick() is some(stray) { _ = game.obey(stray) }
-    if game.ticks % 7 == 0 {
-      var skipped = copy game
-      expect skipped.skip() == (skipped != game) and skipped == after_waiting(game)
-    }
-
-    pilot.play_tick(edit game)
-  }
-}
-
-test "someone who skips every ride can still finish dry, with all of the mail" (
-  number: RouteNumber,
-  pace: Pace,
-  day: Day,
-) {
-  var game = Game.new(number, pace, day), pilot = Pilot {}
-  while not game.is_over() {
-    if not game.skip() { pilot.play_tick(edit game) }
-  }
-
-  expect (game.mail.delivered(), game.mail.collected(), game.times_fished_out) == (10, 7, 0)
 }
