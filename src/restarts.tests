@@ -1,68 +1,14 @@
 // Tests that run several games, one after another or at once, on a simulated machine.
 import tasks
-import extra/tui
-import server/scenarios { HostProcess, read_file, start_command, write_file }
+import server/scenarios { HostProcess, read_file, write_file }
 import ./game { Game }
-import ./helpers/keyboard { key_for }
+import ./helpers/machine {
+  Exit, leave, on_a_machine, perfect_until_friday, press, ride_out, ride_to_report, screen_of,
+  start_game, type_along, wait_for, Fault, with_fault, save_a_tuesday,
+}
 import ./helpers/pilot { Pilot }
 import ./helpers/route_1 { holt }
-import ./main
 import ./week { Logbook, Week }
-
-fn on_a_machine(settings: [Str] = ["HOME=/home/ada"], story: fn()) {
-  run_as_written()
-  scenarios.run(main.main, autostart: false, settings: settings, story)
-}
-
-fn start_game(arguments: Str) -> HostProcess {
-  process = start_command(arguments, has_terminal: true)
-  _ = tasks.sleep(1s)
-  process
-}
-
-fn screen_of(process: HostProcess) -> Text {
-  var screen = tui.Pane.new(80, 24, 0)
-  _ = screen.push(process.terminal_output().bytes)
-  screen.frame(0).text()
-}
-
-// Takes `step` again and again, until the screen shows `text`, and returns that screen.
-fn repeat_until(process: HostProcess, text: Str, max_steps: Int, step: fn()) -> Text {
-  var screen = tui.Pane.new(80, 24, 0), seen = 0, steps = 0
-  while not screen.frame(0).text().contains(text) {
-    expect steps < max_steps
-    step()
-    output = process.terminal_output()
-    _ = screen.push(output.bytes[seen..])
-    (seen, steps) = (output.size, steps + 1)
-  }
-
-  screen.frame(0).text()
-}
-
-// Returns the screen as soon as it shows this text, which it has a second to do.
-fn wait_for(process: HostProcess, text: Str) -> Text {
-  repeat_until(process, text, max_steps: 1000, () => { _ = tasks.sleep(1ms) })
-}
-
-fn press(process: HostProcess, keys: Str, until: Str) -> Text {
-  process.type_text(keys)
-  wait_for(process, until)
-}
-
-// Types the pilot's keys. `game` is the pilot's copy of the day that the process has just begun.
-fn type_along(process: HostProcess, edit game: Game, take pilot: Pilot, is_done: fn(Game) -> Bool) {
-  _ = tasks.sleep(20ms)  // The keys come between ticks.
-  while not is_done(game) {
-    if pilot.command(game) is some(command) {
-      process.type_text(key_for(command))
-      _ = game.obey(command)
-    }
-
-    _ = game.tick()
-    _ = tasks.sleep(50ms)
-  }
-}
 
 test "quitting goes back to the morning, and a kill as the report appears keeps the day"
     with scenarios {
@@ -173,10 +119,6 @@ test "a single route saves nothing" with scenarios {
   })
 }
 
-const perfect_until_friday: Text =
-  `{"week":{"route":1,"day":"friday","leftovers":{"aboard":[],"posted":[]},`
-    + `"tally":{"delivered":40,"on_time":40,"collected":28,"times_fished_out":0}}}`
-
 test "after Friday, a fresh start shows the best and has nothing to continue" with scenarios {
   set_time_limit(300s)
   on_a_machine(() => {
@@ -228,25 +170,6 @@ test "a game that was already open doesn't replace another's week unasked" with 
   })
 }
 
-// Keeps pressing f, and returns the day's report once it offers Enter.
-fn ride_to_report(process: HostProcess) -> Text {
-  repeat_until(process, "enter ", max_steps: 120, () => {
-    process.type_text("f")
-    _ = tasks.sleep(500ms)
-  })
-}
-
-// Goes on from each day's report, and returns the last of them.
-fn ride_out(process: HostProcess, days: Int = 1) -> Text {
-  var report = ""
-  for _ in 0..days {
-    report = ride_to_report(process)
-    process.type_text("\r")
-  }
-
-  report
-}
-
 fn best_with_no_mail(swims: Int, route: Int) -> Text {
   "Best week: 0 delivered, 0 on time, 0 collected, {swims} fished out, route {route}"
 }
@@ -290,26 +213,6 @@ test "the title shows another game's week as the best, unless it's been beaten" 
   })
 }
 
-table Exit     | code: Int {
-  q            | 0
-  ctrl_c       | 130
-  sigterm      | 143
-  sighup       | 129
-  closed_input | 130
-}
-
-fn leave(process: HostProcess, exit: Exit) {
-  match exit {
-    :q => process.type_text("q")
-    :ctrl_c => process.type_text("\x03")
-    :sigterm => process.signal(:term)
-    :sighup => process.signal(:hup)
-    :closed_input => process.close_input()
-  }
-
-  expect process.wait_for_exit(1s) == exit.code
-}
-
 // Rides out Friday with junk in the save, and stops at its report.
 fn at_unsaved_friday() -> HostProcess {
   write_file("mine", perfect_until_friday)
@@ -343,23 +246,6 @@ test "quitting leaves junk alone, and makes no file if only the first read faile
     leave(process, :q)
     expect read_file("mine") is none
   })
-}
-
-type Fault = junk | full_disk | failing_disk
-
-// The fault is put right afterwards.
-fn with_fault(fault: Fault?, story: fn()) {
-  good = read_file("mine") else panic("there's no save")
-  match fault {
-    some(:junk) => write_file("mine", "junk")
-    some(:full_disk) => scenarios.set_disk_fault(:full)
-    some(:failing_disk) => scenarios.set_disk_fault(:error)
-    none => {}
-  }
-
-  story()
-  scenarios.set_disk_fault(:ok)
-  if fault is some(:junk) { write_file("mine", good) }
 }
 
 fn offer_on(title: Str) -> Text? { (try title.cut_text("c Continue ").1).cut('\n').0.trim() }
@@ -454,15 +340,6 @@ test "twenty uses of n don't all show the same route" with scenarios {
 
     expect_varied_routes(titles)
   })
-}
-
-// Rides out route 1's Monday, and returns what's then in the save.
-fn save_a_tuesday() -> Text {
-  process = start_game("--route 1 --save mine")
-  process.type_text("w")
-  _ = ride_to_report(process)
-  leave(process, :q)
-  read_file("mine") else panic("Monday wasn't saved")
 }
 
 test "the question names both routes, and Esc keeps the saved week" with scenarios {
