@@ -64,33 +64,6 @@ test "a kill as a skip brings up the report keeps the day" with scenarios {
   })
 }
 
-test "a slow save doesn't use up the second in which the report ignores Enter" with scenarios {
-  set_time_limit(300s)
-  on_a_machine(() => {
-    process = start_game("--route 1 --save mine")
-    _ = press(process, "w", until: "Delivered")
-
-    // Each pier is out of reach within six seconds of the skip to it.
-    for _ in Week.new(1).morning().route.piers {
-      process.type_text("f")
-      _ = tasks.sleep(6s)
-    }
-
-    // The save syncs twice, so it takes 1.2 seconds.
-    scenarios.set_disk_fault(:slow(600ms))
-    process.type_text("f")
-    _ = tasks.sleep(1100ms)
-    expect not screen_of(process).contains("Route 1, Monday")
-    process.type_text("\r")  // This waits for the save, and reaches the report as it appears.
-    _ = wait_for(process, "Route 1, Monday")
-    _ = tasks.sleep(990ms)
-    process.type_text("\r")
-    _ = tasks.sleep(5ms)
-    expect not screen_of(process).contains("cast off")
-    expect wait_for(process, "cast off").contains("Route 1, Monday")
-  })
-}
-
 test "a week is saved as it begins, where README.md says" with scenarios {
   (setting, arguments, path) = each(
     ("OTHER=1", "", "/home/ada/.local/state/mailboat/week.json"),

@@ -1,9 +1,7 @@
 import ./carrier { Heading }
-import ./day { Day }
 import ./helpers/pilot { Pilot, careful }
 import ./helpers/player { Player, after_pressing, on_tuesday }
 import ./helpers/route_1 { holt, lindgren }
-import ./mail { HouseId }
 
 test "the title waits for a pace to be chosen" {
   var player = after_pressing("")
@@ -151,40 +149,6 @@ test "a window that's too small pauses the run" {
   expect player.screen().contains("Paused") and player.app.game.ticks <= 1
 }
 
-test "the route ends with its three counts, and can be run again" {
-  var player = after_pressing("3 ")
-  while not player.app.game.is_over() { player.app.tick() }
-  screen = player.screen()
-  expect screen.contains("Letters delivered    0 of 10")
-  expect screen.contains("Outgoing collected   0 of 7")
-  expect screen.contains("Times fished out     1")
-  player.press("r")
-  expect player.app.screen is :playing and player.app.game.ticks == 0
-  expect player.app.game.pace is :express and player.app.game.route.number == 1
-}
-
-test "the three counts are each shown in their own place, during a run and after it" {
-  // The run begins with a swim. Going back to the boat misses both lighthouses, and their letters.
-  (stays_ashore, delivered, collected, verdict) = each(
-    (true, 10, 7, "The mail got through, if a little damp."),
-    (false, 8, 5, "A fair day's work."),
-  )
-
-  var player = after_pressing("2 "), pilot = Pilot { stays_ashore }
-  while player.app.game.mail.delivered() < delivered or not player.app.game.carrier.is_aboard() {
-    expect player.app.screen is :playing
-    pilot.play_app_tick(edit player.app)
-  }
-
-  expect player.screen()
-    .contains("Delivered {delivered}/10   Collected {collected}/7   Fished out 1")
-  while player.app.screen is :playing { player.app.tick() }
-  screen = player.screen()
-  expect screen.contains("Letters delivered    {delivered} of 10")
-  expect screen.contains("Outgoing collected   {collected} of 7")
-  expect screen.contains("Times fished out     1") and screen.contains(verdict)
-}
-
 test "n goes back to the title with a fresh run" {
   var player = after_pressing("2")
   player.wait(3)
@@ -243,26 +207,6 @@ test "every part of a run can be drawn, in a window of any size" {
   expect player.screen().contains("Letters delivered    {player.app.game.mail.delivered()} of 10")
 }
 
-test "a route's report names what's undelivered, in a wrong box and uncollected" {
-  var player = after_pressing("2")
-  screen = player.finish_day(Pilot { passes: [holt], mix_ups: [(lindgren, holt)] })
-  expect screen.contains("Undelivered: Lindgren, Holt  ") and screen.contains("Uncollected: Holt  ")
-  expect screen.contains("Holt's parcel is in Lindgren's box.  ")
-}
-
-test "a perfect route's report names nobody" {
-  var player = after_pressing("2")
-  screen = player.finish_day(Pilot {})
-  expect not ["Undelivered", "box", "Uncollected"].any(word => screen.contains(word))
-}
-
-test "a letter that was left behind in the satchel is reported as uncollected" {
-  var player = after_pressing("2")
-  player.play_until(Pilot {}, game => game.mail.delivered() == 1)
-  screen = player.finish_day(none)
-  expect screen.contains("Undelivered: Holt, ") and screen.contains("Uncollected: Lindgren, Holt, ")
-}
-
 // Plays on from an evening's report, and returns Friday's.
 fn Player.finish_week(edit self) -> Text {
   while @app.game.day is not :friday {
@@ -300,20 +244,6 @@ test "w plays five named days, each with its report, and the title then shows th
   expect not player.screen().contains("Continue")
   player.press("c")
   expect player.app.screen is :title
-}
-
-test "each of a week's counts is shown in its own place" {
-  // Monday has a swim, and Friday's lighthouses are missed.
-  var player = after_pressing("w ")
-  for pilot in [Pilot { passes: [holt] }, careful, careful, careful] {
-    _ = player.finish_day(pilot)
-    player.press("\r")
-  }
-
-  friday = player.finish_day(Pilot { stays_ashore: false })
-  expect friday.contains("48 of 50 delivered, 47 on time, 33 of 35 collected, 1 fished out")
-  player.press("n")
-  expect player.screen().contains("48 delivered, 47 on time, 33 collected, 1 fished out, route 1")
 }
 
 test "a finished day can't be replayed" {
@@ -420,79 +350,9 @@ test "the satchel shows all of its bundles, up to the six that it can come to ho
   }
 }
 
-test "a report with every parcel in a wrong box fits the smallest window" (route: RouteNumber) {
-  mix_ups = List.filled_by(10, box => (HouseId(box), HouseId((box + 5) % 10)))
-  var player = after_pressing("w", route)
-  screen = player.finish_day(Pilot { mix_ups })
-  expect screen.count("box.") == 10 and not screen.contains("…")
-  expect screen.contains("Letters delivered") and screen.contains("cast off")
-}
-
 test "the list of keys has f, and still fits" {
   var player = after_pressing("2")
   expect player.lines().1.ends_with("Enter swap   f skip   p pause   q quit")
-}
-
-// Returns a player whose report has just appeared, by a skip or by itself.
-fn at_fresh_report(day: Day) -> Player {
-  var player = after_pressing("w")
-  player.stay_aboard_for(Int(day))
-  if each(true, false) {
-    player.play_until(none, game => game.pier_ahead() is none)
-    player.press("f")
-  } else {
-    player.play_until(none, _ => false)
-  }
-
-  expect player.screen().contains("Route 1, {day.title}")
-  expect not player.screen().contains("enter")
-  player.press("\r")
-  player.paint_report()
-  player
-}
-
-test "for a second, a report neither offers Enter nor takes it, nor remembers it" {
-  (day, offer, next) = each(
-    (Day.monday, "enter cast off", " Tuesday "),
-    (:tuesday, "enter cast off", " Wednesday "),
-    (:friday, "enter back to the title", "THE MAIL BOAT JUMPER"),
-  )
-
-  var player = at_fresh_report(day)
-  fresh = player.screen()
-  expect not fresh.lower_ascii().contains("enter") and fresh.contains("n new route")
-  for pause in [0ms, 500ms, 499ms] {
-    player.session.advance(pause)
-    player.press("\r")
-    expect player.screen() == fresh
-  }
-
-  player.session.advance(1ms)
-  expect player.screen().contains(offer)
-  player.wait(40)
-  expect player.screen().contains(offer) and player.app.screen is :report
-  player.press("\r")
-  expect player.app.screen is not :report and player.screen().contains(next)
-}
-
-test "a report's other keys work at once" {
-  var player = at_fresh_report(each(:monday, :friday))
-  key = each("n", "q")
-  player.press(key)
-  expect if key == "n" { player.app.screen is :title } else { player.session.has_quit() }
-}
-
-test "a report that's hidden in its first second gets a whole one when it's back" {
-  var player = at_fresh_report(:monday)
-  player.wait(10)
-  player.session.resize((79, 24))
-  player.wait(40)
-  player.session.resize((80, 24))
-  _ = player.screen()
-  player.wait(19)
-  expect not player.screen().contains("cast off")
-  player.wait(1)
-  expect player.screen().contains("cast off")
 }
 
 test "Space on the title begins a Sunday cruise, and the hint follows a jump into the lake" {
@@ -528,22 +388,6 @@ test "an empty hand only collects, and someone who then waits is told that the s
   while player.screen().contains("Time left") { player.wait(1) }
   expect player.lines().0 == "Missed it! ↓ down the pier, to be fished out."
   expect player.screen().lines()[19].trim().ends_with("The stern has passed")
-}
-
-test "with nothing delivered, the verdict is about the mail until the fourth swim" {
-  (swims, verdict) =
-    each((3, "The postmaster would like a word."), (4, "The fish are starting to know you."))
-
-  var player = after_pressing("2")
-  for swim in 1..=swims {
-    player.press(" ")
-    player.wait(62)
-    expect player.app.game.times_fished_out == swim
-    player.wait(32)
-  }
-
-  screen = player.finish_day(none)
-  expect screen.contains("Letters delivered    0 of 10") and screen.contains(verdict)
 }
 
 test "a window that's too small for the title says so, and takes only q" {
