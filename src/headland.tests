@@ -1,16 +1,12 @@
-// Tests that read the line under the lake as a new player does, mostly at route 1's first headland.
+// The swaps and the hints at route 1's first headland, as a new player meets them.
 import ./advice
 import ./app { App }
-import ./boat { Pace }
-import ./carrier { Carrier, Heading, landing_from }
-import ./day { Day }
-import ./game { Game }
+import ./carrier { Heading, landing_from }
+import ./helpers/follower { check_first_arrow, first_arrow, follow_until, contents }
 import ./helpers/keyboard { pick_by_digit }
-import ./helpers/pilot { Pilot }
-import ./helpers/route_1 { baxter, holt, ito, kowalski, lindgren, novak, okafor, wrigley }
-import ./helpers/strays { FewStrays }
+import ./helpers/route_1 { baxter, ito, wrigley }
 import ./mail { HouseId, Letter }
-import ./route { Ground, RouteNumber, beach_row, lane_row }
+import ./route { beach_row, lane_row }
 import ./space { Cell }
 
 fn App.cell(self) -> Cell { @game.carrier.at.cell() }
@@ -43,48 +39,6 @@ fn App.run_to_box(edit self, box: HouseId) {
   if reach.top > lane_row { @run_to_row(:south, reach.top) }
 }
 
-fn first_arrow(hint: Str) -> Heading? {
-  for char in hint.chars {
-    match char {
-      '↑' => return :north
-      '↓' => return :south
-      '←' => return :west
-      '→' => return :east
-      else => {}
-    }
-  }
-
-  none
-}
-
-// Does what the line says for one tick, and nothing more. It doesn't even hop the dogs.
-fn App.follow(edit self, line: Text) {
-  if line.contains("Enter") {
-    @obey(:swap)
-  } else if line.bytes.first_where(byte => byte.is_digit()) is some(key) {
-    @press(key - '0')
-  } else if line.contains("Space leaps") {
-    @obey(:jump)
-  } else if first_arrow(line) is some(heading) {
-    @obey(:steer(heading))
-  }
-
-  @tick()
-}
-
-// Gives up after 40 seconds, which is longer than the boat takes to round a headland.
-fn App.follow_until(edit self, is_done: fn(App) -> Bool) {
-  for _ in 0..800 {
-    if not is_done(self) { @follow(@line()) }
-  }
-
-  expect is_done(self)
-}
-
-fn App.contents(self, box: HouseId) -> List<Letter> {
-  @game.mail.posted.filter(each => each.box == box).map(each => each.letter)
-}
-
 // Packs with these keys, and lands on Baxter's pier. Baxter's key is 2, Ito's 0 and Wrigley's 4.
 fn on_baxters_pier(keys: [Int]) -> App {
   var app = App.new(1)
@@ -109,12 +63,12 @@ fn at_baxters_box(keys: [Int]) -> App {
 test "a parcel that's taken back costs no other, and the message says whose it is" {
   var app = at_baxters_box([0, 4])
   app.enter()
-  expect app.contents(baxter) == [Letter.parcel(ito, :monday)]
+  expect contents(app, baxter) == [Letter.parcel(ito, :monday)]
   expect app.line() == "That isn't Baxter's! Enter takes it back."
   app.let_news_fade()
   expect app.line() == "Enter takes back Ito's parcel."
   app.enter()
-  expect app.contents(baxter).is_empty() and app.game.mail.carried() == [wrigley, ito]
+  expect contents(app, baxter).is_empty() and app.game.mail.carried() == [wrigley, ito]
   expect app.line() == "Took back Ito's parcel."
 }
 
@@ -124,7 +78,7 @@ test "an empty hand takes a parcel back too" {
   app.let_news_fade()
   expect app.line() == "Enter takes back Ito's parcel."
   app.enter()
-  expect app.contents(baxter).is_empty() and app.game.mail.carried() == [ito]
+  expect contents(app, baxter).is_empty() and app.game.mail.carried() == [ito]
   expect app.line() == "Took back Ito's parcel."
 }
 
@@ -132,10 +86,10 @@ test "after packing in the wrong order, a misdelivery can be undone and put righ
   var app = at_baxters_box([4, 0, 2])
   expect app.line() == "Press 2 to take Baxter's parcel in hand."
   app.enter()
-  expect app.contents(baxter) == [Letter.parcel(wrigley, :monday)]
+  expect contents(app, baxter) == [Letter.parcel(wrigley, :monday)]
     and app.game.mail.delivered() == 0
   app.enter()
-  expect app.contents(baxter).is_empty() and app.game.mail.carried() == [ito, baxter, wrigley]
+  expect contents(app, baxter).is_empty() and app.game.mail.carried() == [ito, baxter, wrigley]
   app.press(2)
   app.enter()
   expect app.game.mail.is_delivered(baxter)
@@ -144,9 +98,9 @@ test "after packing in the wrong order, a misdelivery can be undone and put righ
 test "with the right parcel in hand, one swap takes the wrong one back and delivers" {
   var app = at_baxters_box([0, 2])
   app.enter()
-  expect app.contents(baxter) == [Letter.parcel(ito, :monday)]
+  expect contents(app, baxter) == [Letter.parcel(ito, :monday)]
   app.enter()
-  expect app.contents(baxter) == [Letter.parcel(baxter, :monday)]
+  expect contents(app, baxter) == [Letter.parcel(baxter, :monday)]
     and app.game.mail.carried() == [ito]
   expect app.game.mail.delivered() == 1 and app.line() == "Delivered to Baxter!"
 }
@@ -175,9 +129,9 @@ test "from the top plank, the hints lead up to the lane and on to the lighthouse
   app.enter()
   app.let_news_fade()
   expect app.cell().row == lane_row + 1 and first_arrow(app.line()) == :north
-  app.follow_until(now => now.cell().row == lane_row)
+  follow_until(edit app, now => now.cell().row == lane_row)
   expect first_arrow(app.line()) == :east
-  app.follow_until(now => now.game.box_in_reach() == some(ito))
+  follow_until(edit app, now => now.game.box_in_reach() == some(ito))
 }
 
 test "with nothing for Baxter, the way is up all of the pier and then along the lane" {
@@ -197,8 +151,8 @@ test "from the lighthouse with no parcel left, the hints lead back to the boat" 
   app.enter()
   app.let_news_fade()
   expect app.game.mail.delivered() == 2 and first_arrow(app.line()) == :north
-  app.follow_until(now => now.game.box_in_reach() == some(wrigley))
-  app.follow_until(now => now.game.carrier.is_aboard())
+  follow_until(edit app, now => now.game.box_in_reach() == some(wrigley))
+  follow_until(edit app, now => now.game.carrier.is_aboard())
   expect app.game.times_fished_out == 0
 }
 
@@ -207,14 +161,14 @@ test "with Baxter's parcel forgotten in the satchel, the hints still lead to the
   app.run_to_box(ito)
   app.run_to_row(:north, beach_row)
   expect first_arrow(app.line()) == :south
-  app.follow_until(now => now.game.carrier.is_aboard())
+  follow_until(edit app, now => now.game.carrier.is_aboard())
   expect app.game.mail.is_delivered(ito) and app.game.mail.is_delivered(wrigley)
 }
 
 test "on the lane, a hop or a trip doesn't change the way" {
   var app = at_baxters_box([])
   app.run_to_box(ito)
-  app.follow_until(now => now.cell().column > now.game.route.houses[ito].reach.right)
+  follow_until(edit app, now => now.cell().column > now.game.route.houses[ito].reach.right)
   app.obey(:jump)
   dogs_woken = app.game.woken_dogs.size
   while app.cell().column < app.game.route.houses[wrigley].reach.left {
@@ -229,7 +183,7 @@ test "after a ↓ that's pressed during a swap, the hint is seen before the wet 
   var app = at_baxters_box([2, 0, 4])
   app.obey(:swap)
   app.obey(:steer(:south))
-  app.follow_until(now => now.game.carrier.is_aboard())
+  follow_until(edit app, now => now.game.carrier.is_aboard())
   expect app.game.mail.delivered() == 3 and app.game.times_fished_out == 0
 }
 
@@ -247,20 +201,9 @@ test "Enter takes a wrong parcel back as soon as the news says that it does" {
   var app = at_baxters_box([0, 4])
   app.obey(:swap)
   expect app.line().starts_with("That isn't Baxter's!")
-  app.follow_until(now => now.line().contains("Enter"))
+  follow_until(edit app, now => now.line().contains("Enter"))
   app.obey(:swap)
-  expect app.contents(baxter).is_empty()
-}
-
-test "someone who misses the boat while facing a house is told how to get back aboard" {
-  // These houses have no lane to a later pier.
-  house: HouseId = each(lindgren, holt, wrigley, okafor, novak, kowalski)
-  var app = App.new(1), pilot = Pilot {}
-  app.cast_off(each(Pace.all))
-  while not app.game.mail.is_delivered(house) { pilot.play_app_tick(edit app) }
-  while not app.line().starts_with("Missed") { app.tick() }
-  app.follow_until(now => now.game.carrier.is_aboard())
-  expect app.game.times_fished_out == 1
+  expect contents(app, baxter).is_empty()
 }
 
 // Tries every way of pressing Enter and the parcels' keys, up to `presses` of them in a row. What's
@@ -273,8 +216,8 @@ fn check_offers(app: App, box: HouseId, presses: Int) {
 
   // An offer of Enter leaves no wrong parcel, and always does some good.
   if app.line().contains("Enter") or hint.contains("Enter") {
-    expect swapped.contents(box).all(letter => letter == :parcel(box, :monday))
-    expect swapped.contents(box) != app.contents(box)
+    expect contents(swapped, box).all(letter => letter == :parcel(box, :monday))
+    expect contents(swapped, box) != contents(app, box)
   }
 
   // The hint doesn't send the player away from a delivery, or from a parcel that's gone astray.
@@ -286,7 +229,7 @@ fn check_offers(app: App, box: HouseId, presses: Int) {
     expect ready.game.mail.is_delivered(box)
   } else {
     expect hint.contains("Enter")
-      == app.contents(box).any(letter => letter is :parcel(to, _) and to != box)
+      == contents(app, box).any(letter => letter is :parcel(to, _) and to != box)
   }
 
   expect hint.char_count() <= 52
@@ -308,43 +251,6 @@ test "whatever is packed or in the box, Enter is offered only when it's safe" {
     app.run_to_box(box)
     check_offers(app, box, presses: 3)
   }
-}
-
-// Gives up after the time that it takes to run across the widest pier.
-fn press_until(edit game: Game, arrow: Heading, is_done: fn(Carrier) -> Bool) {
-  for _ in 0..16 {
-    if is_done(game.carrier) { return }
-    _ = game.obey(:steer(arrow))
-    _ = game.tick()
-  }
-}
-
-fn underfoot(game: Game) -> Ground { game.route.ground_at(game.carrier.at.cell()) }
-
-// Pressing the hint's first arrow has to take the carrier one cell that way, and keep them dry.
-// This takes a Game, since an App would stop at the finish with the step half taken.
-fn check_first_arrow(take game: Game) {
-  hint = advice.hint(game)
-  expect hint.char_count() <= 52
-  arrow = first_arrow(hint) else return
-  if not game.carrier.is_on_foot() { return }
-
-  // Someone who has just landed on wet planks is carried off them before any arrow counts.
-  while underfoot(game) is :wet_planks and game.carrier.heading is :north { _ = game.tick() }
-
-  from = game.carrier.at.cell()
-  next = Cell { column: from.column + arrow.columns, row: from.row + arrow.rows }
-  if arrow is :south and game.route.ground_at(next) is :water {
-    // At a pier's end it has to turn them to face the boat, once any run along the edge is over.
-    expect game.carrier.heading is not :south
-    press_until(edit game, arrow, carrier => carrier.heading is :south)
-    expect game.carrier.heading is :south and game.carrier.at.cell().row == from.row
-  } else {
-    press_until(edit game, arrow, carrier => carrier.at.cell() != from)
-    expect game.carrier.at.cell() == next
-  }
-
-  expect underfoot(game).is_footing()
 }
 
 // Checks this spot at a run, at a standstill, and after setting off in each other direction.
@@ -386,87 +292,4 @@ test "from every spot on a headland, the hint's first arrow gets the carrier mov
       row += 1
     }
   }
-}
-
-// The hints have to get the carrier aboard, by way of the lake if need be.
-fn check_way_back(take app: App) {
-  app.follow_until(now => now.game.carrier.is_aboard() or now.game.is_over())
-}
-
-// Short of a swim, the hints have to deliver every parcel whose house is here or further along the
-// lane, before they lead aboard or say that the boat has been missed.
-fn check_deliveries(take app: App) {
-  before = copy app.game
-  if not before.carrier.is_on_foot() { return }
-  app.follow_until(
-    now => now.game.carrier.is_aboard() or now.game.is_over() or now.line().starts_with("Missed")
-  )
-
-  if app.game.times_fished_out > before.times_fished_out or app.game.is_over() { return }
-
-  // From here it's the boat or the lake, whatever is pressed.
-  if underfoot(before) is :wet_planks and before.carrier.heading is :south { return }
-
-  // Someone who is just running out of a box's reach has no time for a key and then Enter.
-  is_running_on = before.carrier.stance is :running and before.carrier.heading is :east
-  column = before.carrier.at.cell().column + if is_running_on { 1 } else { 0 }
-  for id in advice.houses_due(before) {
-    is_ahead = before.route.houses[id].reach.right >= column
-    for letter in before.mail.satchel {
-      if is_ahead and letter.is_for(id) { expect app.contents(id).has(letter) }
-    }
-  }
-}
-
-// Each key comes after a delay, which is counted in ticks ashore.
-fn check_hints_after_strays(take app: App, take pilot: Pilot, strays: FewStrays) {
-  for (delay, stray) in strays {
-    var ticks_ashore = 0
-    while ticks_ashore <= delay and not app.game.is_over() {
-      pilot.play_app_tick(edit app)
-      if not app.game.carrier.is_aboard() { ticks_ashore += 1 }
-    }
-
-    if app.game.is_over() { return }
-    app.obey(stray)
-    app.tick()
-    check_first_arrow(app.game)
-    check_way_back(app)
-    check_deliveries(app)
-  }
-}
-
-test "on any route, and after any stray keys, following the hints never leaves me stuck" (
-  number: RouteNumber,
-  pace: Pace,
-  houses_served: HouseId,
-  strays: FewStrays,
-) {
-  set_time_limit(120s)
-  var app = App.new(number), pilot = Pilot {}
-  app.cast_off(pace)
-  while app.game.mail.delivered() < houses_served { pilot.play_app_tick(edit app) }
-  check_hints_after_strays(app, pilot, strays)
-}
-
-test "nor do they later in a week, with bundles aboard and in the wrong boxes" (
-  number: RouteNumber,
-  day: Day,
-  mix_ups: List<(HouseId, HouseId)>,
-  houses_passed: HouseId,
-  strays: FewStrays,
-) {
-  set_time_limit(120s)
-  var app = App.new(number)
-  app.begin_week()
-  while app.game.day != day {
-    var careless = Pilot { mix_ups, leaves_strays_for_later: true }
-    while app.screen is :playing { careless.play_app_tick(edit app) }
-    app.continue_week()
-  }
-
-  var pilot = Pilot { leaves_strays_for_later: true }
-  column = app.game.route.houses[houses_passed].box.column - 20
-  while app.game.boat().bow.cell().column < column { pilot.play_app_tick(edit app) }
-  check_hints_after_strays(app, pilot, strays)
 }
