@@ -3,7 +3,7 @@ import ./advice
 import ./app { App }
 import ./boat { Pace }
 import ./day { Day }
-import ./helpers/follower { check_first_arrow, underfoot, follow_until, contents }
+import ./helpers/follower { check_first_arrow, contents, follow_until, underfoot }
 import ./helpers/pilot { Pilot }
 import ./helpers/route_1 { holt, kowalski, lindgren, novak, okafor, wrigley }
 import ./helpers/strays { FewStrays }

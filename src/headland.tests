@@ -2,7 +2,7 @@
 import ./advice
 import ./app { App }
 import ./carrier { Heading, landing_from }
-import ./helpers/follower { check_first_arrow, first_arrow, follow_until, contents }
+import ./helpers/follower { check_first_arrow, contents, first_arrow, follow_until }
 import ./helpers/keyboard { pick_by_digit }
 import ./helpers/route_1 { baxter, ito, wrigley }
 import ./mail { HouseId, Letter }
