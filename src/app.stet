@@ -1,6 +1,7 @@
 // Which screen is showing, and the run that's under way. There are no ports here.
 import ./advice
 import ./boat { Pace }
+import ./first_second { FirstSecond }
 import ./game { Command, Game, News }
 import ./ownership { Merged }
 import ./route { RouteNumber }
@@ -10,9 +11,6 @@ import ./space { Point, ticks_per_second }
 import ./week { Logbook, Week }
 
 pub type Screen = title | confirming | playing | paused | report
-
-// An evening's report takes Enter only once it's settled.
-pub type ReportStage = unpainted | fresh | settled
 
 // Why the logbook has to be saved.
 pub type DueSave = new_week | end_of_day
@@ -30,7 +28,7 @@ pub type App {
   pub readonly focus: Point,
   pub readonly week: Week? = none,
   pub readonly logbook: Logbook,
-  pub readonly report_stage: ReportStage = :unpainted,
+  pub first_second: FirstSecond = FirstSecond.new(),
   pub readonly due_save: DueSave? = none,
   pub readonly save_warning: Warning? = none,
   notice: Notice? = none,
@@ -201,13 +199,11 @@ pub fn App.skip(edit self) {
 }
 
 fn App.end_run(edit self) {
-  (@screen, @report_stage) = (:report, :unpainted)
+  (@screen, @first_second) = (:report, FirstSecond.new())
   morning = @week else return
   @logbook.end_day(morning, @game)
   @due_save = :end_of_day
 }
-
-pub fn App.age_report(edit self, stage: ReportStage) { @report_stage = stage }
 
 // Records a save that reached the file, whose best may be another game's.
 pub fn App.note_save(edit self, saved: Merged) {

@@ -18,9 +18,6 @@ const min_rows = 24
 // The longest report needs this width to fit in the smallest window.
 const report_width = 76
 
-// Enter also swaps, so someone who's still pressing it as the day ends mustn't lose the report.
-const enter_delay = 1s
-
 const commands: List<(Key, Command)> = [
   (:char(' '), :jump),
   (:enter, :swap),
@@ -211,18 +208,13 @@ fn evening(edit app: App) {
   )
 }
 
-// A timer counts from the start of the event that set it, and the event that ends a day includes
-// its save. So the delay is set by a later one, or a slow disk would use it up.
 fn next_day_keys(edit app: App) {
-  match app.report_stage {
-    :unpainted => if ui.after("painted", 1ms) { app.age_report(:fresh) }
-    :fresh => if ui.after("settled", enter_delay) { app.age_report(:settled) }
-    :settled if app.logbook.week is not none => {
-      if ui.is_pressed(:enter, help: "cast off") { app.continue_week() }
-    }
-    :settled => {
-      if ui.is_pressed(:enter, help: "back to the title") { app.show_title(app.game.route.number) }
-    }
+  if not app.first_second.is_over() {
+    app.first_second.keep_time()
+  } else if app.logbook.week is not none {
+    if ui.is_pressed(:enter, help: "cast off") { app.continue_week() }
+  } else if ui.is_pressed(:enter, help: "back to the title") {
+    app.show_title(app.game.route.number)
   }
 
   leaving_keys(edit app)
