@@ -239,14 +239,3 @@ pub fn describe(news: News, game: Game) -> Text? {
     :nothing_delivered => "Nothing delivered."
   }
 }
-
-// The postmaster's last word.
-pub fn verdict(game: Game) -> Str {
-  missed = game.mail.parcel_total() - game.mail.delivered()
-  if not game.carrier.is_aboard() { return "The boat came home without you." }
-  if missed == 0 and game.times_fished_out == 0 { return "A perfect run, and dry socks!" }
-
-  if missed == 0 { return "The mail got through, if a little damp." }
-  if game.times_fished_out >= 4 { return "The fish are starting to know you." }
-  if missed <= 3 { "A fair day's work." } else { "The postmaster would like a word." }
-}

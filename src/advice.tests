@@ -4,20 +4,18 @@ import ./helpers/route_1 { kowalski }
 import ./space
 
 // Plays a whole route, and shows the game to `watch` before each tick.
-fn play(pace: Pace, take pilot: Pilot, watch: fn(Game)) -> Game {
+fn play(pace: Pace, take pilot: Pilot, watch: fn(Game)) {
   var game = Game.new(1, pace)
   while not game.is_over() {
     pilot.act(edit game)
     watch(game)
     _ = game.tick()
   }
-
-  game
 }
 
 test "the houses are announced a stop at a time, and leave the list as they're served" {
   var lists = List<List<HouseId>>()
-  _ = play(:weekday, Pilot {}, game => {
+  play(:weekday, Pilot {}, game => {
     due = houses_due(game)
     if not due.is_empty() { lists.push_unique(due) }
   })
@@ -26,24 +24,20 @@ test "the houses are announced a stop at a time, and leave the list as they're s
 }
 
 test "while the countdown runs, a leap from the end of the pier finds the deck" {
-  _ = play(
-    each(Pace.all),
-    Pilot { stays_ashore: each(true, false), hesitation: each(0, 30) },
-    game => {
-      if boarding_window(game) is some(:closes_in(ticks)) and game.carrier.is_on_foot() {
-        pier = next_pier(game) else panic("a window belongs to a pier")
-        column = max(pier.area.left, game.carrier.at.cell().column)
-        for delay in [0, ticks] {
-          later = game.route.course.boat_at((game.ticks + delay + 12) * game.pace.speed, game.pace)
-          expect later.covers(space.Cell { column, row: 14 }.center())
-        }
+  play(each(Pace.all), Pilot { stays_ashore: each(true, false), hesitation: each(0, 30) }, game => {
+    if boarding_window(game) is some(:closes_in(ticks)) and game.carrier.is_on_foot() {
+      pier = next_pier(game) else panic("a window belongs to a pier")
+      column = max(pier.area.left, game.carrier.at.cell().column)
+      for delay in [0, ticks] {
+        later = game.route.course.boat_at((game.ticks + delay + 12) * game.pace.speed, game.pace)
+        expect later.covers(space.Cell { column, row: 14 }.center())
       }
-    },
-  )
+    }
+  })
 }
 
 test "beside a boat that's running straight, the countdown ends at most two ticks early" {
-  _ = play(each(Pace.all), Pilot {}, game => {
+  play(each(Pace.all), Pilot {}, game => {
     if boarding_window(game) is some(:closes_in(ticks))
         and game.route.piers.any(pier => pier.area.has(game.carrier.at.cell())) {
       later = game.route.course.boat_at((game.ticks + ticks + 3 + 12) * game.pace.speed, game.pace)
@@ -81,7 +75,7 @@ fn check_flight(take game: Game) {
 
 test "whenever Space is pressed, what's said in the air is true of where the jump ends" {
   pilot = Pilot { stays_ashore: each(true, false), hesitation: each(0, 30, 200) }
-  _ = play(each(Pace.all), pilot, game => {
+  play(each(Pace.all), pilot, game => {
     var jumped = copy game
     _ = jumped.obey(:jump)
     check_flight(jumped)
@@ -89,20 +83,13 @@ test "whenever Space is pressed, what's said in the air is true of where the jum
 }
 
 test "a hint fits beside the countdown" {
-  _ = play(:express, Pilot { stays_ashore: each(true, false), hesitation: each(0, 200) }, game => {
+  play(:express, Pilot { stays_ashore: each(true, false), hesitation: each(0, 200) }, game => {
     expect hint(game).char_count() <= 52
   })
 }
 
-test "the verdict tells a perfect run from a late one and from an abandoned one" {
-  expect verdict(play(:weekday, Pilot {}, _ => {})) == "A perfect run, and dry socks!"
-  expect verdict(play(:weekday, Pilot { stays_ashore: false }, _ => {})) == "A fair day's work."
-  expect verdict(play(:weekday, Pilot { hesitation: 5000 }, _ => {}))
-    == "The boat came home without you."
-}
-
 test "someone who boards early at the prow is told of the next house straight away" {
-  _ = play(each(Pace.all), Pilot {}, game => {
+  play(each(Pace.all), Pilot {}, game => {
     if game.carrier.is_aboard() {
       expect houses_due(game).is_empty() == game.mail.is_delivered(kowalski)
     }

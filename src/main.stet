@@ -7,7 +7,7 @@ import screen_io { ScreenIo }
 import terminal
 import extra/term_ui as ui
 import ./app { App }
-import ./route { RouteNumber }
+import ./route { RouteNumber, any_route_number }
 import ./save { SaveFile }
 import ./view
 
@@ -79,7 +79,7 @@ pub fn main() -> u8 {
     save.usual_place()
   }
 
-  var state = State.load(options.route else view.any_route_number(), place)
+  var state = State.load(options.route else any_route_number(), place)
   ending = run_on_screen(edit state) catch e {
     return io.report(1, "mailboat: can't use the terminal: {e}")
   }

@@ -18,7 +18,7 @@ test "the route ends with its three counts, and can be run again" {
 
 test "the three counts are each shown in their own place, during a run and after it" {
   // The run begins with a swim. Going back to the boat misses both lighthouses, and their letters.
-  (stays_ashore, delivered, collected, verdict) = each(
+  (stays_ashore, delivered, collected, last_word) = each(
     (true, 10, 7, "The mail got through, if a little damp."),
     (false, 8, 5, "A fair day's work."),
   )
@@ -35,11 +35,23 @@ test "the three counts are each shown in their own place, during a run and after
   screen = player.screen()
   expect screen.contains("Letters delivered    {delivered} of 10")
   expect screen.contains("Outgoing collected   {collected} of 7")
-  expect screen.contains("Times fished out     1") and screen.contains(verdict)
+  expect screen.contains("Times fished out     1") and screen.contains(last_word)
+}
+
+fn verdict_on(take pilot: Pilot) -> Text {
+  var game = Game.new(1, :weekday)
+  while not game.is_over() { pilot.play_tick(edit game) }
+  verdict(game)
+}
+
+test "the verdict tells a perfect run from a late one and from an abandoned one" {
+  expect verdict_on(Pilot {}) == "A perfect run, and dry socks!"
+  expect verdict_on(Pilot { stays_ashore: false }) == "A fair day's work."
+  expect verdict_on(Pilot { hesitation: 5000 }) == "The boat came home without you."
 }
 
 test "with nothing delivered, the verdict is about the mail until the fourth swim" {
-  (swims, verdict) =
+  (swims, last_word) =
     each((3, "The postmaster would like a word."), (4, "The fish are starting to know you."))
 
   var player = after_pressing("2")
@@ -51,7 +63,7 @@ test "with nothing delivered, the verdict is about the mail until the fourth swi
   }
 
   screen = player.finish_day(none)
-  expect screen.contains("Letters delivered    0 of 10") and screen.contains(verdict)
+  expect screen.contains("Letters delivered    0 of 10") and screen.contains(last_word)
 }
 
 test "a route's report names what's undelivered, in a wrong box and uncollected" {

@@ -10,6 +10,13 @@ pub type RouteNumber = Int where it >= 1
 // Four digits are easy to remember, and to pass on to a rival. A player may ask for a higher route.
 pub const last_drawn_route = 9999
 
+pub fn any_route_number() -> RouteNumber {
+  // The tests play every one of these.
+  claim result <= last_drawn_route
+
+  1 + Random.below(last_drawn_route)
+}
+
 // The rows of the shore, from north to south.
 pub const box_row = 3
 pub const lane_row = 4

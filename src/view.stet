@@ -7,16 +7,13 @@ import ./boat { Pace }
 import ./game { Command }
 import ./panels
 import ./report
-import ./route { RouteNumber, last_drawn_route }
 import ./scene
 import ./space { ticks_per_second }
 import ./week { FinishedWeek, Week }
+import ./widgets { heading_style, lake, quit_key_and_help, restart_keys, save_warning }
 
 const min_columns = 80
 const min_rows = 24
-
-// The longest report needs this width to fit in the smallest window.
-const report_width = 76
 
 const commands: List<(Key, Command)> = [
   (:char(' '), :jump),
@@ -35,16 +32,6 @@ const banner: [Str] = [
   "   ▀   ▀ ▀ ▀ ▀ ▀▀▀   ▀▀   ▀  ▀ ▀  ▀     ▀  ▀▀▀ ▀   ▀ ▀   ▀▀▀ ▀ ▀   ",
 ]
 
-const heading_style = Style { color: :yellow, bold: true }
-const warning_style = Style { color: :red, bold: true }
-
-pub fn any_route_number() -> RouteNumber {
-  // The tests play every one of these.
-  claim result <= last_drawn_route
-
-  1 + Random.below(last_drawn_route)
-}
-
 // This runs again after every key or timer, so the state changes only inside handlers.
 pub fn show(edit app: App) {
   ui.with_size((columns, rows) => {
@@ -61,16 +48,12 @@ pub fn show(edit app: App) {
         :confirming => confirm_new_week(edit app)
         :playing => play(edit app, columns)
         :paused => pause(edit app, columns)
-        :report => evening(edit app)
+        :report => report.show(edit app)
       }
     }
   })
 
   if ui.is_pressed(:char('q')) { ui.quit() }
-}
-
-fn lake(app: App) {
-  ui.canvas((edit frame) => scene.draw(edit frame, app.game, app.focus))
 }
 
 fn lake_with_panels(app: App, columns: Int) {
@@ -92,10 +75,6 @@ fn describe_best(best: FinishedWeek) -> Text {
   tally = best.tally
   "Best week: {tally.delivered} delivered, {tally.on_time} on time, {tally.collected} collected, "
     + "{tally.times_fished_out} fished out, route {best.route}"
-}
-
-fn save_warning(app: App) {
-  if app.save_warning is some(warning) { ui.text(warning.message(), style: warning_style) }
 }
 
 fn title_page(app: App) {
@@ -183,55 +162,4 @@ fn pause(edit app: App, columns: Int) {
     if ui.is_pressed(:char('p'), help: "carry on") or ui.is_pressed(:escape) { app.resume() }
     restart_keys(edit app)
   })
-}
-
-fn evening(edit app: App) {
-  lake(app)
-  game = app.game
-  ui.dialog(
-    "report",
-    "Route {game.route.number}, {app.run_title()}",
-    width: :fixed(report_width),
-    () => {
-      report.day_counts(game, is_in_a_week: app.week is not none)
-      report.loose_ends(game)
-      ui.label("")
-      ui.label(advice.verdict(game), style: heading_style)
-      if app.week is some(morning) {
-        report.week_so_far(morning, game)
-        save_warning(app)
-      }
-
-      ui.label("")
-      if app.week is none { restart_keys(edit app) } else { next_day_keys(edit app) }
-    },
-  )
-}
-
-fn next_day_keys(edit app: App) {
-  if not app.first_second.is_over() {
-    app.first_second.keep_time()
-  } else if app.logbook.week is not none {
-    if ui.is_pressed(:enter, help: "cast off") { app.continue_week() }
-  } else if ui.is_pressed(:enter, help: "back to the title") {
-    app.show_title(app.game.route.number)
-  }
-
-  leaving_keys(edit app)
-}
-
-fn restart_keys(edit app: App) {
-  if ui.is_pressed(:char('r'), help: "start again") { app.start_again() }
-  leaving_keys(edit app)
-}
-
-fn leaving_keys(edit app: App) {
-  if ui.is_pressed(:char('n'), help: "new route") { app.show_title(any_route_number()) }
-  quit_key_and_help()
-}
-
-// A dialog takes every key, so it needs its own for quitting.
-fn quit_key_and_help() {
-  if ui.is_pressed(:char('q'), help: "quit") { ui.quit() }
-  ui.key_help()
 }
