@@ -1,17 +1,10 @@
 // What the player needs to know next, in words.
 import ./boat { bow_to_stern }
-import ./carrier { leap_ticks }
+import ./carrier { is_spring, leap_ticks }
 import ./game { Game, News }
 import ./mail { HouseId, Mail, bundle_size, satchel_room }
 import ./route { Ground, House, Pier, lane_row, pier_end_row }
-
-// The keys for the rack's pigeonholes, in the order that they're on a keyboard.
-pub const pigeonhole_keys = "1234567890"
-
-pub fn bundle_name(game: Game, house: HouseId, size: Int) -> Text {
-  name = game.route.houses[house].name
-  if size > 1 { "{name} ×{size}" } else { name }
-}
+import ./words { key_of, name_of }
 
 // Returns the pier that the carrier is on, or else the next one to the east. From the boat, that's
 // the next one to jump to.
@@ -80,7 +73,7 @@ pub fn hint(game: Game) -> Text {
   match game.carrier.stance {
     :aboard(astern) => hint_aboard(game, is_at_bow: astern == 0)
     :swimming(_) => "Hold on. The crew is fishing you out."
-    :airborne(velocity, _) => hint_in_the_air(game, is_from_bow: velocity.x > 0 and velocity.y < 0)
+    :airborne(velocity, _) => hint_in_the_air(game, is_from_bow: is_spring(velocity))
     else => hint_ashore(game)
   }
 }
@@ -102,9 +95,8 @@ fn hint_aboard(game: Game, is_at_bow: Bool) -> Text {
   is_packed =
     due.all(house => game.mail.carried().has(house) or bundle_size(game.mail.aboard, house) == 0)
   if not is_packed and due.size > 1 { return "A headland! Pack all three in order. Stay ashore." }
-
   if not is_packed {
-    return "Press the number of {game.route.houses[first].name}'s parcel."
+    return "Press the number of {name_of(game, first)}'s parcel."
   }
 
   if not is_at_bow { return "Back to the bow." }
@@ -128,10 +120,9 @@ fn hint_at_box(game: Game) -> Text? {
     :deliver => "Enter swaps the mail."
     :take_in_hand => {
       pigeonhole = game.route.rack.find(box) else panic("every house has a pigeonhole")
-      key = Char(pigeonhole_keys[pigeonhole])
-      "Press {key} to take {game.route.houses[box].name}'s parcel in hand."
+      "Press {key_of(pigeonhole)} to take {name_of(game, box)}'s parcel in hand."
     }
-    :take_back(whose) => "Enter takes back {game.route.houses[whose].name}'s parcel."
+    :take_back(whose) => "Enter takes back {name_of(game, whose)}'s parcel."
   }
 }
 
@@ -231,11 +222,11 @@ pub fn describe(news: News, game: Game) -> Text? {
     :tripped => "WOOF! Space hops over a sleeping dog."
     :satchel_full if game.mail.carried().size < satchel_room => none
     :satchel_full => "The satchel is full. Press a number again to unpack."
-    :delivered(house) => "Delivered to {game.route.houses[house].name}!"
+    :delivered(house) => "Delivered to {name_of(game, house)}!"
     :misdelivered(house) if can_take_back(game, house) =>
-      "That isn't {game.route.houses[house].name}'s! Enter takes it back."
-    :misdelivered(house) => "That isn't {game.route.houses[house].name}'s!"
-    :taken_back(whose) => "Took back {game.route.houses[whose].name}'s parcel."
+      "That isn't {name_of(game, house)}'s! Enter takes it back."
+    :misdelivered(house) => "That isn't {name_of(game, house)}'s!"
+    :taken_back(whose) => "Took back {name_of(game, whose)}'s parcel."
     :nothing_delivered => "Nothing delivered."
   }
 }

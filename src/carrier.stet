@@ -63,6 +63,11 @@ pub fn Carrier.steer(edit self, heading: Heading) {
 // A jump from the bow adds a spring towards the shore to the boat's own motion.
 fn spring_velocity(boat: Boat) -> Point { boat.velocity.plus(Heading.north.stride()) }
 
+// Whether a jump with this velocity began at the bow. That one always goes both east, with the
+// boat, and north, since the spring is faster than any boat turns out. A leap on foot goes just one
+// way.
+pub fn is_spring(velocity: Point) -> Bool { velocity.x > 0 and velocity.y < 0 }
+
 // Returns where a jump from the bow would come down, if it began now.
 pub fn landing_from(boat: Boat) -> Point {
   claim result.x == boat.bow.x + 12 * boat.velocity.x

@@ -1,11 +1,12 @@
 // The rows above and below the lake: the tally, the chart, the hint, the satchel and the rack.
 import extra/term_ui as ui
 import extra/tui { Frame, Run, Style }
-import ./advice { Window, bundle_name, pigeonhole_keys }
+import ./advice { Window }
 import ./app { App }
 import ./game { Game }
-import ./mail { HouseId, bundle_size }
+import ./mail { bundle_size }
 import ./space { ticks_per_second }
+import ./words { bundle_name, key_of, name_of }
 
 const pigeonholes_per_row = 5
 const pigeonhole_width = 16
@@ -119,8 +120,6 @@ fn countdown(window: Window) -> Run {
   }
 }
 
-fn name_of(game: Game, house: HouseId) -> Text { game.route.houses[house].name }
-
 fn due_and_satchel(game: Game) -> List<Run> {
   due = advice.houses_due(game).map(house => name_of(game, house))
   var runs: List<Run> = [
@@ -159,10 +158,7 @@ fn draw_rack(edit frame: Frame, game: Game, top: Int) {
       1 + pigeonhole % pigeonholes_per_row * pigeonhole_width,
       top + pigeonhole / pigeonholes_per_row,
       [
-        Run {
-          text: " {Char(pigeonhole_keys[pigeonhole])} ",
-          style: Style { ..style, reverse: true },
-        },
+        Run { text: " {key_of(pigeonhole)} ", style: Style { ..style, reverse: true } },
         Run { text: " {label}", style },
       ],
     )

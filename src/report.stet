@@ -1,6 +1,5 @@
 // The report that's shown once the boat is home, after a single route or a day of a week.
 import extra/term_ui as ui
-import ./advice
 import ./app { App }
 import ./day { Day }
 import ./game { Game }
@@ -8,6 +7,7 @@ import ./mail { HouseId, house_count }
 import ./route { sender_count }
 import ./week { Week }
 import ./widgets { heading_style, lake, leaving_keys, restart_keys, save_warning }
+import ./words { bundle_name, name_of }
 
 // The longest report needs this width to fit in the smallest window.
 const report_width = 76
@@ -69,7 +69,7 @@ fn loose_ends(game: Game) {
 fn name_houses(heading: Str, game: Game, is_named: fn(HouseId) -> Bool) {
   var names = List<Text>()
   for house in 0..house_count {
-    if is_named(house) { names.push(game.route.houses[house].name) }
+    if is_named(house) { names.push(name_of(game, house)) }
   }
 
   if not names.is_empty() { ui.text("{heading}: {names.join(", ")}") }
@@ -78,9 +78,9 @@ fn name_houses(heading: Str, game: Game, is_named: fn(HouseId) -> Bool) {
 fn describe_stray(game: Game, box: HouseId) -> Text? {
   whose = try game.mail.stray_in(box)
   size = game.mail.posted.count(each => each.box == box and each.letter.is_for(whose))
-  bundle = advice.bundle_name(game, whose, size)
+  bundle = bundle_name(game, whose, size)
   subject = if size == 1 { "{bundle}'s parcel" } else { bundle }
-  "{subject} is in {game.route.houses[box].name}'s box."
+  "{subject} is in {name_of(game, box)}'s box."
 }
 
 // The postmaster's last word.

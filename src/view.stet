@@ -1,19 +1,28 @@
 // What the screen shows, and what each key does.
 import extra/term_ui as ui
 import extra/tui { Frame, Key, Style }
-import ./advice { pigeonhole_keys }
 import ./app { App }
 import ./boat { Pace }
 import ./game { Command }
+import ./mail { house_count }
 import ./panels
 import ./report
 import ./scene
 import ./space { ticks_per_second }
 import ./week { FinishedWeek, Week }
 import ./widgets { heading_style, lake, quit_key_and_help, restart_keys, save_warning }
+import ./words { key_of }
 
 const min_columns = 80
 const min_rows = 24
+
+const paces: List<(Key, Pace)> = [
+  (:char('1'), :sunday),
+  (:char('2'), :weekday),
+  (:char('3'), :express),
+  (:enter, :sunday),
+  (:char(' '), :sunday),
+]
 
 const commands: List<(Key, Command)> = [
   (:char(' '), :jump),
@@ -103,11 +112,10 @@ fn title_page(app: App) {
 
 fn title(edit app: App) {
   title_page(app)
-  for index, pace in Pace.all {
-    if ui.is_pressed(:char(Char(pigeonhole_keys[index]))) { app.cast_off(pace) }
+  for (key, pace) in paces {
+    if ui.is_pressed(key) { app.cast_off(pace) }
   }
 
-  if ui.is_pressed(:enter) or ui.is_pressed(:char(' ')) { app.cast_off(:sunday) }
   if ui.is_pressed(:char('w')) { app.ask_for_week() }
   if ui.is_pressed(:char('c')) { app.continue_week() }
 }
@@ -147,8 +155,8 @@ fn play(edit app: App, columns: Int) {
     if ui.is_pressed(key) { app.obey(command) }
   }
 
-  for pigeonhole, key in pigeonhole_keys.bytes {
-    if ui.is_pressed(:char(Char(key))) { app.obey(:pick(pigeonhole)) }
+  for pigeonhole in 0..house_count {
+    if ui.is_pressed(:char(key_of(pigeonhole))) { app.obey(:pick(pigeonhole)) }
   }
 
   if ui.is_pressed(:char('f')) { app.skip() }
