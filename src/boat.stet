@@ -12,12 +12,12 @@ pub table Pace | speed: Int | title: Str {
 }
 
 // The row that the boat follows past the piers.
-pub const channel_row = 14
+const channel_row = 14
 
 // The bow is the spot that the carrier jumps from. The prow comes to a point just ahead of it.
 pub const bow_to_stern = 26 * column_width
-pub const bow_to_prow = 4 * column_width
-pub const half_beam = 3 * tile_size
+const bow_to_prow = 4 * column_width
+const half_beam = 3 * tile_size
 
 // A detour slopes out from the channel, runs level past the headland's point, and slopes back.
 const slope_length = 35 * column_width

@@ -9,8 +9,8 @@ const deck_speed = 100
 pub const leap_ticks = 12
 const skid_ticks = 8
 const sprawl_ticks = 16
-pub const swap_ticks = 8
-pub const swim_ticks = 50
+const swap_ticks = 8
+const swim_ticks = 50
 
 pub table Heading | columns: Int | rows: Int {
   north           | 0            | -1

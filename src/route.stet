@@ -18,7 +18,7 @@ pub fn any_route_number() -> RouteNumber {
 }
 
 // The rows of the shore, from north to south.
-pub const box_row = 3
+const box_row = 3
 pub const lane_row = 4
 pub const beach_row = 5
 pub const pier_end_row = 11
@@ -26,7 +26,11 @@ const lighthouse_box_row = 17
 const point_row = 21
 
 const wet_rows = 2
-const dog_length = 3
+
+// These are in columns. A dog on a pier or on a lighthouse's path lies across all of it.
+const lighthouse_path_width = 3
+const lane_dog_length = 3
+
 pub const sender_count = 7
 
 // Where the first pier is, and how far a headland's piers are from the boat's detour, in columns.
@@ -137,8 +141,7 @@ pub fn Route.new(number: RouteNumber) -> Route {
   }
 
   route.finish_column = column + last_pier_to_finish
-  for house in 0..house_count { route.rack.push(house) }
-  route.draw_mail(edit rng)
+  route.choose_mail(List.filled_by(house_count, house => HouseId(house)), edit rng)
   route
 }
 
@@ -148,8 +151,10 @@ pub fn Route.on(number: RouteNumber, day: Day) -> Route {
 
   var route = Route.new(number)
   if day is :monday { return route }
+
+  // A later day takes the houses in the order of Monday's rack. Any other would change its mail.
   var rng = random.stream(number, Int(day))
-  route.draw_mail(edit rng)
+  route.choose_mail(route.rack, edit rng)
   if day.has_dogs { route.put_a_dog_on_every_pier() }
   if day.has_rain {
     route.piers = route.piers.map(pier => Pier { ..pier, is_wet: true })
@@ -158,8 +163,10 @@ pub fn Route.on(number: RouteNumber, day: Day) -> Route {
   route
 }
 
-fn Route.draw_mail(edit self, edit rng: random.Rng) {
-  @senders = rng.sample(@rack, sender_count)
+// Chooses which of the houses have a letter to send, and which pigeonhole each one has.
+fn Route.choose_mail(edit self, take houses: List<HouseId>, edit rng: random.Rng) {
+  @senders = rng.sample(houses, sender_count)
+  @rack = houses
   rng.shuffle(edit @rack)
 }
 
@@ -209,15 +216,15 @@ fn Route.add_headland(edit self, start: Int, stop: Int, edit rng: random.Rng) ->
   @course.detours.push(start + pier_to_detour)
   @headlands.push(middle)
   @lanes.push(Area { left: start, right: end, top: lane_row, bottom: lane_row })
-  @lanes.push(Area.around(middle, dog_length, beach_row, lighthouse_box_row - 1))
+  @lanes.push(Area.around(middle, lighthouse_path_width, beach_row, lighthouse_box_row - 1))
   box = Cell { column: middle, row: lighthouse_box_row }
-  reach = Area.around(middle, dog_length, box.row - 2, box.row - 1)
+  reach = Area.around(middle, lighthouse_path_width, box.row - 2, box.row - 1)
   @houses.push(House { name: @unused_name(edit rng), box, reach, stop, is_lighthouse: true })
 
   row = 9 + rng.below(4)
-  @dogs.push(Area.around(middle, dog_length, row, row))
+  @dogs.push(Area.around(middle, lighthouse_path_width, row, row))
   for from in [start, middle] {
-    @dogs.push(Area.around(from + 14 + rng.below(14), dog_length, lane_row, lane_row))
+    @dogs.push(Area.around(from + 14 + rng.below(14), lane_dog_length, lane_row, lane_row))
   }
 
   end

@@ -12,20 +12,30 @@ import ./space { Area, Cell, Point, column_width, tile_size }
 const deep_water = u8(25)
 const shallows = u8(31)
 const ripple = u8(74)
+const spray = u8(195)
+const raindrop = u8(153)
+const thin_fog = u8(248)
+const thick_fog = u8(244)
 const grass = u8(28)
+const tuft = u8(149)
 const forest = u8(22)
 const sand = u8(180)
 const timber = u8(94)
+const wet_timber = u8(66)
+const grain = u8(137)
 const varnish = u8(179)
 const white = u8(231)
 const black = u8(16)
+const silver = u8(252)
 const red = u8(160)
+const coral = u8(203)
 const yellow = u8(226)
 const cream = u8(230)
-const raindrop = u8(153)
+const pale_green = u8(120)
+const navy = u8(19)
 const roof_colors: [u8] = [124, 60, 130, 238, 88]
 
-// The view has to reach this far below the point that it follows, to show the whole boat.
+// The viewport has to reach this far below the point that it follows, to show the whole boat.
 const rows_below_focus = 3
 
 // How far the carrier can see to each side in fog.
@@ -33,20 +43,20 @@ const clear_columns = 12
 
 data Paint { glyph: Str, color: u8, background: u8 }
 
-const fog = Paint { glyph: "░", color: 248, background: 244 }
+const fog = Paint { glyph: "░", color: thin_fog, background: thick_fog }
 
 // The part of the lake that's in view. `corner` is the cell at the frame's top left.
-data View { game: read Game, boat: Boat, corner: Cell }
+data Viewport { game: read Game, boat: Boat, corner: Cell }
 
-// The view follows the carrier, but stays low enough to show the stern of a boat that's turning in.
+// The viewport follows the carrier, but stays low enough to show the stern as the boat turns in.
 pub fn target_of(game: Game) -> Point {
   at = game.carrier.at
   if not game.carrier.is_aboard() { return at }
   Point { ..at, y: max(at.y, game.boat().point_astern(bow_to_stern).y) }
 }
 
-// Moves the point that the view follows. It keeps up with any run or jump, and glides back to the
-// boat after a swim.
+// Moves the point that the viewport follows. It keeps up with any run or jump, and glides back to
+// the boat after a swim.
 pub fn follow(focus: Point, target: Point) -> Point {
   gap = target.minus(focus)
   if gap.x.abs() + gap.y.abs() <= 4 * column_width { return target }
@@ -59,27 +69,27 @@ pub fn draw(edit frame: Frame, game: Game, focus: Point) {
     row: max(focus.cell().row + rows_below_focus - frame.rows, min(0, (20 - frame.rows) / 3)),
   }
 
-  view = View { game, boat: game.boat(), corner }
-  view.draw_ground_and_hull(edit frame)
-  view.draw_trim(edit frame)
-  for house in 0..house_count { view.draw_house(edit frame, house) }
-  for dog in game.route.dogs { view.draw_dog(edit frame, dog) }
-  view.put(
+  viewport = Viewport { game, boat: game.boat(), corner }
+  viewport.draw_ground_and_hull(edit frame)
+  viewport.draw_trim(edit frame)
+  for house in 0..house_count { viewport.draw_house(edit frame, house) }
+  for dog in game.route.dogs { viewport.draw_dog(edit frame, dog) }
+  viewport.put(
     edit frame,
     Cell { column: game.route.finish_column, row: lane_row },
     " POST OFFICE ",
     white,
     red,
   )
-  view.draw_carrier(edit frame)
+  viewport.draw_carrier(edit frame)
 }
 
-fn View.is_fogged(self, column: Int) -> Bool {
+fn Viewport.is_fogged(self, column: Int) -> Bool {
   @game.day.has_fog and (column - @game.carrier.at.cell().column).abs() > clear_columns
 }
 
 // Writes text that's centered on a cell. With no background, it takes that of what's underneath.
-fn View.put(
+fn Viewport.put(
   self,
   edit frame: Frame,
   at: Cell,
@@ -100,7 +110,7 @@ fn View.put(
   }
 }
 
-fn View.draw_ground_and_hull(self, edit frame: Frame) {
+fn Viewport.draw_ground_and_hull(self, edit frame: Frame) {
   for row in 0..frame.rows {
     for column in 0..frame.columns {
       paint = @paint(Cell { column: @corner.column + column, row: @corner.row + row })
@@ -111,7 +121,7 @@ fn View.draw_ground_and_hull(self, edit frame: Frame) {
 }
 
 // Rain is drawn only on blank cells, so that it never hides the footing.
-fn View.ground_in_weather(self, cell: Cell) -> Paint {
+fn Viewport.ground_in_weather(self, cell: Cell) -> Paint {
   if @is_fogged(cell.column) { return fog }
   ground = ground_paint(@game.route, cell, @game.ticks)
   if @game.day.has_rain and ground.glyph == " " and has_raindrop(cell, @game.ticks) {
@@ -128,7 +138,7 @@ fn has_raindrop(cell: Cell, ticks: Int) -> Bool {
 }
 
 // The hull is drawn a tile at a time, by the same measure that judges a landing.
-fn View.paint(self, cell: Cell) -> Paint {
+fn Viewport.paint(self, cell: Cell) -> Paint {
   ground = @ground_in_weather(cell)
   lower = hull_color(@boat.locate(cell.center()))
   upper = hull_color(@boat.locate(cell.center().minus(Point { x: 0, y: tile_size })))
@@ -138,7 +148,7 @@ fn View.paint(self, cell: Cell) -> Paint {
     (some(color), none) => Paint { glyph: "▀", color, background: ground.background }
     (some(top), some(bottom)) if top == varnish and bottom == varnish => Paint {
       glyph: "─",
-      color: 137,
+      color: grain,
       background: varnish,
     }
     (some(top), some(bottom)) if bottom == white => Paint {
@@ -165,9 +175,9 @@ fn scatter(column: Int, row: Int) -> Int {
 fn ground_paint(route: Route, cell: Cell, ticks: Int) -> Paint {
   chance = scatter(cell.column, cell.row)
   match route.ground_at(cell) {
-    :planks => Paint { glyph: "═", color: 137, background: timber }
-    :wet_planks => Paint { glyph: "≈", color: 195, background: 66 }
-    :lane => Paint { glyph: "·", color: 137, background: sand }
+    :planks => Paint { glyph: "═", color: grain, background: timber }
+    :wet_planks => Paint { glyph: "≈", color: spray, background: wet_timber }
+    :lane => Paint { glyph: "·", color: grain, background: sand }
     :water => {
       is_shallow =
         route.ground_at(Cell { ..cell, row: cell.row - 2 }) is :brush or cell.row <= beach_row + 2
@@ -184,19 +194,19 @@ fn ground_paint(route: Route, cell: Cell, ticks: Int) -> Paint {
       background: shallows,
     }
     :brush if chance < 12 => Paint { glyph: "♠", color: forest, background: grass }
-    :brush if chance < 15 => Paint { glyph: "'", color: 149, background: grass }
+    :brush if chance < 15 => Paint { glyph: "'", color: tuft, background: grass }
     :brush => Paint { glyph: " ", color: forest, background: grass }
   }
 }
 
 // Draws the boat's wake and its lettering.
-fn View.draw_trim(self, edit frame: Frame) {
+fn Viewport.draw_trim(self, edit frame: Frame) {
   for step in 1..=6 {
     foam = @boat.point_astern(bow_to_stern + 2 * step * column_width).cell()
     spread = if step > 2 and (step + @game.ticks / 4) % 2 == 0 { 1 } else { 0 }
     for row in [foam.row - spread, foam.row + spread] {
       cell = Cell { ..foam, row }
-      if @game.route.ground_at(cell) is :water { @put(edit frame, cell, "~", 195) }
+      if @game.route.ground_at(cell) is :water { @put(edit frame, cell, "~", spray) }
     }
   }
 
@@ -205,12 +215,12 @@ fn View.draw_trim(self, edit frame: Frame) {
     @boat.point_astern(bow_to_stern / 2).cell(),
     " MAIL ",
     white,
-    19,
+    navy,
     shows_in_fog: true,
   )
 }
 
-fn View.draw_house(self, edit frame: Frame, id: HouseId) {
+fn Viewport.draw_house(self, edit frame: Frame, id: HouseId) {
   house = @game.route.houses[id]
   if house.is_lighthouse {
     @draw_lighthouse(edit frame, house)
@@ -223,15 +233,15 @@ fn View.draw_house(self, edit frame: Frame, id: HouseId) {
 
   mail = @game.mail
   if mail.is_delivered(id) {
-    @put(edit frame, house.box, "[✓]", black, 120)
+    @put(edit frame, house.box, "[✓]", black, pale_green)
   } else if mail.posted.any(each => each.box == id and each.letter is :parcel(_, _)) {
     @put(edit frame, house.box, "[?]", white, red)
   } else {
-    @put(edit frame, house.box, "[ ]", black, 252)
+    @put(edit frame, house.box, "[ ]", black, silver)
   }
 
   if mail.has_outgoing(id) {
-    @put(edit frame, Cell { ..house.box, column: house.box.column + 2 }, "►", 203)
+    @put(edit frame, Cell { ..house.box, column: house.box.column + 2 }, "►", coral)
   }
 }
 
@@ -239,7 +249,7 @@ fn centered(text: Str, width: Size) -> Text {
   text.pad_start((width + text.char_count()) / 2).pad_end(width)
 }
 
-fn View.draw_lighthouse(self, edit frame: Frame, house: House) {
+fn Viewport.draw_lighthouse(self, edit frame: Frame, house: House) {
   (column, row) = (house.box.column + 5, house.box.row)
   beam = if @game.ticks / 10 % 2 == 0 { "-=█=-" } else { "█" }
   @put(edit frame, Cell { column, row: row - 5 }, "▄█▄", red)
@@ -264,7 +274,7 @@ table sleeping_dog(length: Int) -> Str {
 }
 
 // A sleeping dog stretches across the whole way, and one that's awake has moved out of it.
-fn View.draw_dog(self, edit frame: Frame, dog: Area) {
+fn Viewport.draw_dog(self, edit frame: Frame, dog: Area) {
   middle = Cell { column: (dog.left + dog.right) / 2, row: dog.top }
   is_blinking = @game.ticks / 10 % 2 == 0
   if @game.woken_dogs.has(dog) {
@@ -289,7 +299,7 @@ fn View.draw_dog(self, edit frame: Frame, dog: Area) {
   @put(edit frame, snore, if is_blinking { "z" } else { "Z" }, white)
 }
 
-fn View.draw_carrier(self, edit frame: Frame) {
+fn Viewport.draw_carrier(self, edit frame: Frame) {
   stance = @game.carrier.stance
   if stance is :aboard(0) and @game.pace is :sunday {
     @put(edit frame, landing_from(@boat).cell(), "×", yellow)

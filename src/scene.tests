@@ -59,14 +59,14 @@ test "the landing is marked only on the Sunday cruise" {
 
 test "the hull is drawn just where a jump would land aboard" {
   game = game_at(each(0, 1, 2, 3, 800, 900, 1000, 1100))
-  view = View { game, boat: game.boat(), corner: Cell { column: 0, row: 0 } }
+  viewport = Viewport { game, boat: game.boat(), corner: Cell { column: 0, row: 0 } }
   bow = game.boat().bow.cell()
   for column in bow.column - 32..bow.column + 8 {
     for row in 10..34 {
       cell = Cell { column, row }
       is_deck =
         [1, 101].any(depth => game.boat().covers(Point { x: column * 100, y: row * 200 + depth }))
-      expect (view.paint(cell) != ground_paint(game.route, cell, game.ticks)) == is_deck
+      expect (viewport.paint(cell) != ground_paint(game.route, cell, game.ticks)) == is_deck
     }
   }
 }
