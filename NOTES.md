@@ -19,21 +19,21 @@
 ## Other rules
 
 ### The mail
-- Only deliveries are points. Outgoing mail is a count of its own, and a letter counts once it's aboard.
-- The satchel can be packed with three parcels. The first one packed is in hand.
 - The rules for a parcel hold for a bundle.
-- Coming aboard empties the satchel, and undelivered parcels go back to their pigeonholes. Every morning begins with an empty satchel too, even if the carrier came home aboard with it packed.
+- Coming aboard empties the satchel, and undelivered parcels go back to their pigeonholes. Every morning begins at the bow with an empty satchel, even if the carrier came home aboard with it packed.
+- A box is reached only on foot: a pier's from its top plank and the lane above that, and a lighthouse's from the last two rows of its path.
 - A swap takes out whatever isn't addressed to that box. A box with no parcel in it takes the one in hand, right or wrong, and any other box takes only its own. No key only collects. A swap takes 0.4 seconds, and Enter does nothing, and isn't offered, until it's over.
 - A parcel that's taken back goes last in the satchel, even if there are three there already, unless it joins a bundle there, which keeps its place. The message says whose it is, unless the same swap made a delivery.
 
 ### Moving
-- Only the bow can be jumped from. The carrier walks there unprompted after coming aboard.
+- A tick is a twentieth of a second, and every jump lasts 0.6 seconds.
+- The only way off the boat is a jump from the bow. The carrier walks there unprompted after coming aboard.
 - The carrier lands running, and a dry edge stops a run. A leap into a bush or a wall is refused, and one into the lake isn't.
 - A turn that's asked for early waits until there's a way to take it, and a sideways turn at a run waits for the lane. If a run down ends first, that sideways turn is forgotten, and the carrier stands facing down. A run down ends at a pier's end or at the lighthouse, and Enter at the lighthouse ends one too.
 - A dog that's tripped over costs 0.8 seconds, and then stays out of the way.
 - A swim takes 2.5 seconds however far off the boat is, and ends at the stern.
 - A carrier who misses the boat and stays ashore is left behind, with what's in the satchel, and isn't counted as fished out.
-- A skip leaves the game just as waiting would, so news ages by the time that's skipped.
+- A skip leaves the game just as waiting would, so the satchel stays packed, the walk to the bow goes on, and news ages by the time that's skipped.
 - The route ends at the post office, once any jump or swim that's under way is over.
 
 ### Hints and news

@@ -15,6 +15,25 @@ test "the title waits for a pace to be chosen" {
   expect player.app.game.pace == pace and player.app.game.ticks == 20
 }
 
+test "the first delivery in README.md works as it's told, give or take half a second" {
+  var player = after_pressing("13f")
+  player.wait(each(70, 80, 90))
+  expect player.screen().contains("═×═")
+  player.press(" ")
+  while player.app.game.carrier.stance is not :standing { player.wait(1) }
+  player.wait(10)
+  player.press("\r")
+  expect player.screen().contains("Delivered to Lindgren!")
+  player.wait(10)
+  player.press("\x1b[B")
+  while not player.screen().contains("Space leaps for the deck!") { player.wait(1) }
+  player.wait(10)
+  player.press(" ")
+  player.wait(12)
+  expect player.screen().contains("Safe aboard!")
+  expect player.screen().contains("Delivered 1/10   Collected 1/7   Fished out 0")
+}
+
 test "the keys make a delivery" {
   var player = after_pressing("2")
   player.pack([lindgren])
